@@ -1,0 +1,26 @@
+# Notes
+
+## Open questions
+SPEC.md is a short brief, so these were decided here. The owner may want another answer.
+
+- **Is precision taken over all labels together, or for each label and then averaged?** Together.
+  Every item then weighs the same, and a guess at a label that's in no scene is a false alarm. An
+  average by label, as in COCO's mAP, would ignore that guess.
+- **May a prediction take its second-best item, if its best is taken?** No, it's a duplicate.
+  Otherwise a repeated box would score twice wherever two like items overlap in a bin.
+- **What is a clear improvement?** A gain of at least the contest's step over the entry that last
+  moved the vendor's public score. The step is 0.01 unless the organizer sets another.
+- **Who may enter?** Only the accounts that the organizer admits to a contest. Otherwise one vendor
+  could probe the public scenes, and be ranked, under many names. An admission can't be undone.
+- **When is closing?** When the organizer says so. There's no deadline that closes a contest.
+- **What if a vendor never chooses an entry?** The one that holds their public score is ranked.
+
+## Rules that must always hold
+1. A true item is credited to at most one of my predictions, and a duplicate is a false alarm.
+2. Nothing that anyone is shown before closing depends on the private scenes' answers.
+3. Reordering the lines of my entry never changes its score.
+4. My public score moves only on a clear improvement, and never goes down.
+5. I'm ranked on the entry that I chose, and on the private scenes alone.
+6. The terms and the answers don't change once a contest opens, and no entry, choice or score
+   changes once it closes.
+7. Nobody else can see my entries, send one in my name or choose for me.
