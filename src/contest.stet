@@ -1,0 +1,7 @@
+// A contest's terms, and how far along it is.
+
+pub type Title = Text where not it.is_blank() and it.char_count() <= 200
+
+pub type Phase = draft | open | closed
+
+pub data Contest { title: Title, phase: Phase = :draft }
