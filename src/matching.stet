@@ -18,6 +18,12 @@ pub Prediction is Ordered
 // The true items of some scenes. A scene whose bin is empty has an empty list.
 pub data Answers { scenes: Map<SceneNumber, List<Item>> }
 
+pub fn Answers.item_count(self) -> Int {
+  var count = 0
+  for _, items in @scenes { count += items.size }
+  count
+}
+
 // An item's scene, and its position in that scene's list.
 pub type ItemId = (SceneNumber, Size)
 
