@@ -1,20 +1,79 @@
-// The routes that set up a contest.
+// The routes that set up a contest, and show its terms to anyone.
 import json { Json }
-import server/http { Created, Reply, Request, Response, Staff }
+import server/http { Anyone, Created, Reply, Request, Response, Staff }
 import server/verbs { Verbs }
+import ./boxes { MinOverlap }
+import ./catalog { Catalog, Name }
 import ./contest { Contest, Phase, Title }
-import ./state { database }
+import ./state { State, database }
 
-pub fn add_routes(edit router: http.Router<Text>) { router.write("POST /contests", create) }
+pub fn add_routes(edit router: http.Router<Text>) {
+  router.read("GET /contests", list)
+  router.read("GET /contests/:id", show)
+  router.with(http.Options { max_body: 8 << 20, cpu: 2s }, group => {
+    group.write("POST /contests", create)
+  })
+}
 
-data NewContest is Json { title: Title }
-data ContestReply is Json { id: Text, title: Text, phase: Phase }
+data NewContest is Json {
+  title: Title,
+  public_scenes: List<Name>,
+  private_scenes: List<Name>,
+  labels: List<Name>,
+  min_overlap: MinOverlap = 0.5,
+}
+
+data Summary is Json { id: Text, title: Text, phase: Phase }
+
+fn summary(id: Str, contest: Contest) -> Summary {
+  Summary { id, title: contest.title, phase: contest.phase }
+}
 
 fn create(organizer: Staff<Text>, request: Request, new: NewContest) -> Response {
+  catalog = Catalog(new.public_scenes, new.private_scenes, new.labels)
+  contest = Contest { title: new.title, min_overlap: new.min_overlap }
   database.write(request, organizer, (state, tx) => {
     id = tx.new_id()
-    contest = Contest { title: new.title }
     state.contests.insert(id, contest)
-    Created(ContestReply { id, title: contest.title, phase: contest.phase }).respond()
+    state.catalogs.insert(id, Frozen.of(catalog))
+    Created(summary(id, contest)).respond()
+  })
+}
+
+type PageSize = Int where 1 <= it <= 200
+data Wanted is http.Query { from: Text = "", limit: PageSize = 50 }
+data ContestPage { contests: List<Summary>, next: Text? }
+ContestPage is Json { writes_null = true }
+
+fn list(_: Anyone, request: Request, wanted: Wanted) -> ContestPage {
+  database.read(request, state => {
+    page = state.contests.all().page(wanted.from, wanted.limit, (id, row) => summary(id, row))
+    ContestPage { contests: page.items, next: page.next }
+  })
+}
+
+// It says how many scenes are public, but not which.
+data Details is Json {
+  id: Text,
+  title: Text,
+  phase: Phase,
+  min_overlap: MinOverlap,
+  public_scene_count: Int,
+  scenes: List<Text>,
+  labels: List<Text>,
+}
+
+fn show(_: Anyone, request: Request, id: Str) -> Details {
+  database.read(request, state => {
+    (contest, catalog) = (state.contest(id), state.catalog(id))
+    Details {
+      id,
+      title: contest.title,
+      phase: contest.phase,
+      min_overlap: contest.min_overlap,
+      public_scene_count: catalog.public_scenes.size,
+      scenes: catalog.scenes,
+      labels: catalog.labels,
+    }
   })
 }

@@ -16,11 +16,40 @@ fn log_in(name: Str) -> TestClient {
     .with_login(anonymous().post("/login", "name={name}&password={name}+password", :form))
 }
 
+const terms = """
+  \{"title":"Bins","public_scenes":["bin-2"],"private_scenes":["bin-3","bin-1"],
+  "labels":["tea","milk"]}
+  """
+
 test "only an organizer creates a contest" {
   with_server(() => {
-    terms = `{"title":"Bins"}`
     expect anonymous().post("/contests", terms).status() == 401
     expect sign_up("ann").post("/contests", terms).status() == 403
     expect log_in("olga").post("/contests", terms).text_at("phase") == "draft"
+  })
+}
+
+test "anyone can read a contest's terms, but not which scenes are public" {
+  with_server(() => {
+    id = log_in("olga").post("/contests", terms).text_at("id")
+    expect anonymous().get("/contests").text_at("contests.0.id") == id
+    expect anonymous().get("/contests/{id}").body
+      == `{"id":"`
+        + id
+        + `","title":"Bins","phase":"draft","min_overlap":0.50,"public_scene_count":1,`
+        + `"scenes":["bin-1","bin-2","bin-3"],"labels":["milk","tea"]}`
+    expect anonymous().get("/contests/other").status() == 404
+  })
+}
+
+test "terms that make no sense are refused" {
+  with_server(() => {
+    olga = log_in("olga")
+    expect olga.post("/contests", terms.replace("bin-3", "bin-2")).status() == 400
+    for setting in [`"min_overlap":0`, `"min_overlap":1.01`] {
+      expect olga.post("/contests", terms.replace("}", ",{setting}}")).status() == 400
+    }
+
+    expect olga.get("/contests").int_at("contests.size") == 0
   })
 }

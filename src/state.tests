@@ -11,7 +11,7 @@ fn is_allowed(before: State, user_id: Str, make_edit: fn(edit State)) -> Bool {
 }
 
 test "only an organizer sets up a contest" {
-  contest = Contest { title: "Bins" }
+  contest = Contest { title: "Bins", min_overlap: 0.5 }
   expect is_allowed(State {}, "olga", state => state.contests.insert("c", contest))
   expect not is_allowed(State {}, "ann", state => state.contests.insert("c", contest))
 }

@@ -7,7 +7,14 @@ import web
 
 data Login is Json { name: Text, password: Text }
 data Session is Json { token: Text }
-data Terms is Json { title: Text }
+
+data Terms is Json {
+  title: Text,
+  public_scenes: List<Text>,
+  private_scenes: List<Text>,
+  labels: List<Text>,
+}
+
 data Contest is Json { id: Text, phase: Text }
 
 const password = "a long password"
@@ -35,7 +42,8 @@ fn main() {
   var api = web.Client { site: web.site(url) }, server = start()
   token = api.post_json<Session>("/login", json.encode(Login { name: "olga", password })).token
   api.auth = web.bearer_from_secret(copy token, url)
-  contest = api.post_json<Contest>("/contests", json.encode(Terms { title: "Bins" }))
+  terms = Terms { title: "Bins", public_scenes: ["a"], private_scenes: ["b"], labels: ["milk"] }
+  contest = api.post_json<Contest>("/contests", json.encode(terms))
   if contest.phase != "draft" { panic("a new contest isn't a draft") }
   if exec.stop(server, :term, 10s) is not :exited(0) { panic("the server didn't stop cleanly") }
 }

@@ -1,0 +1,40 @@
+// A contest's scenes and labels. The organizer lists them apart from the answers, so that checking
+// an entry against them tells a vendor nothing about the answers.
+import error
+import ./matching { SceneNumber }
+
+const max_names = 20_000
+
+pub type Name = Text
+  where 1 <= it.size <= 100 and it == it.trim(), "must be 1 to 100 bytes, with no space at an end"
+
+// Both lists are sorted, so the order of the scenes doesn't show which are public.
+pub data Catalog { scenes: List<Text>, labels: List<Text>, public_scenes: Set<SceneNumber> }
+
+pub fn Catalog.new(public_scenes: [Name], private_scenes: [Name], labels: [Name]) -> Catalog {
+  error.check(not public_scenes.is_empty(), "there has to be a public scene")
+  error.check(not private_scenes.is_empty(), "there has to be a private scene")
+  error.check(not labels.is_empty(), "there has to be a label")
+  scenes = sorted_names(public_scenes + private_scenes, "scenes")
+
+  var public = Set<SceneNumber>()
+  for name in public_scenes {
+    public.add(number_of(scenes, name) else panic("it was just listed"))
+  }
+
+  Catalog { scenes, labels: sorted_names(labels, "labels"), public_scenes: public }
+}
+
+fn sorted_names(names: [Name], kind: Literal) -> List<Text> {
+  error.check(names.size <= max_names, "there can be at most {max_names} {kind}")
+  var distinct = names.map(name => Text(name)).sorted()
+  distinct.dedup()
+  error.check(distinct.size == names.size, "one of the {kind} is listed twice")
+  distinct
+}
+
+// Returns a name's position among a catalog's scenes or labels.
+pub fn number_of(names: [Text], name: Str) -> u16? {
+  at = names.partition_point(listed => listed < name)
+  if names.get(at) == name { u16(at) } else { none }
+}
