@@ -1,0 +1,75 @@
+const item_header = "scene,label,left,top,right,bottom\n"
+const entry_header = "scene,label,left,top,right,bottom,confidence\n"
+
+fn bins() -> Catalog { Catalog(["b"], ["a", "c"], ["milk", "tea, green"]) }
+
+fn entry_problem(file: [u8]) -> Text {
+  _ = read_entry(file, bins()) catch e { return "{e.status} {e.reason}" }
+  "accepted"
+}
+
+fn answers_problem(lines: Str) -> Text {
+  _ = read_answers(item_header + lines, bins()) catch e { return "{e.status} {e.reason}" }
+  "accepted"
+}
+
+test "an entry's columns are found by name, and its numbers are rounded" {
+  file = "\u{feff}confidence,model,label,scene,top,left,bottom,right\r\n\r\n"
+    + "9.87654321987e-1,v2,\"tea, green\", c ,-0.5,1.004,20,30.126"
+  box = Rect { left: 100, top: -50, right: 3_013, bottom: 2_000 }
+  expect read_entry(file, bins())
+    == [Prediction { confidence: 987_654_322, scene: 2, label: 1, box }]
+  expect read_entry(entry_header, bins()).is_empty()
+}
+
+test "a bad line is refused by its number" {
+  for (line, problem) in [
+    ("d,milk,0,0,1,1,1", "the contest has no such scene"),
+    ("a,Milk,0,0,1,1,1", "the contest has no such label"),
+    ("a,milk,0,0,1,1,1.01", "confidence must be a number from 0 to 1"),
+    ("a,milk,0,0,1,1,-1e-12", "confidence must be a number from 0 to 1"),
+    ("a,milk,0,0,1,1,nan", "confidence must be a number from 0 to 1"),
+    ("a,milk,,0,1,1,1", "left must be a number from -100000 to 100000"),
+    ("a,milk,0,0,1,1e300,1", "bottom must be a number from -100000 to 100000"),
+    ("a,milk,2,0,1,1,1", "left must be less than right, and top than bottom"),
+    ("a,milk,0,1,1,1.001,1", "left must be less than right, and top than bottom"),
+    ("a,milk,0,0,1,1", "this isn't valid CSV (wrong_cell_count)"),
+  ] {
+    expect entry_problem("{entry_header}a,milk,-1e5,-1e5,1e5,1e5,0\n{line}")
+      == "400 line 3: {problem}"
+  }
+}
+
+test "a file that isn't an entry is refused" {
+  expect entry_problem("") == "400 the first line has no column `scene`"
+  expect entry_problem(item_header) == "400 the first line has no column `confidence`"
+  expect entry_problem([255]) == "400 the file isn't UTF-8 text"
+}
+
+test "a scene can have 1,000 boxes, and no more" {
+  full = entry_header + "a,milk,0,0,1,1,1\n".repeat(1_000)
+  expect entry_problem(full + "b,milk,0,0,1,1,1") == "accepted"
+  expect entry_problem(full + "a,milk,0,0,1,1,1")
+    == "400 line 1002: a scene can have at most 1000 boxes"
+}
+
+test "any numbers are read or refused" (left: F64, right: F64, confidence: F64, rest: Text) {
+  problem = entry_problem("{entry_header}a,milk,{left},0,{right},1,{confidence}\n{rest}")
+  expect problem == "accepted" or problem.starts_with("400 line ")
+}
+
+test "answers are split by scene, and a scene with no lines is an empty bin" {
+  split = read_answers(item_header + "b,milk,1,0,2,1\nc,milk,0,0,1,1\nb,milk,0,0,1,1", bins())
+  near = Item { label: 0, box: Rect { left: 0, top: 0, right: 100, bottom: 100 } }
+  far = Item { label: 0, box: Rect { left: 100, top: 0, right: 200, bottom: 100 } }
+  expect split.public.scenes.keys() == [1] and split.public.scenes[1] == [near, far]
+  expect split.private.scenes.keys() == [0, 2]
+  expect split.private.scenes[0].is_empty() and split.private.scenes[2] == [near]
+}
+
+test "answers that couldn't be scored against are refused" {
+  expect answers_problem("a,milk,0,0,1,1") == "400 the public scenes have no items"
+  expect answers_problem("b,milk,0,0,1,1") == "400 the private scenes have no items"
+  expect answers_problem("a,milk,0,0,1,1\na,milk,0,0,1,1.0")
+    == "400 line 3: this item is listed twice"
+}
