@@ -1,4 +1,5 @@
 // A contest's terms, and how far along it is.
+import error
 import ./boxes { MinOverlap }
 
 pub type Title = Text where not it.is_blank() and it.char_count() <= 200
@@ -6,3 +7,11 @@ pub type Title = Text where not it.is_blank() and it.char_count() <= 200
 pub type Phase = draft | open | closed
 
 pub data Contest { title: Title, min_overlap: MinOverlap, phase: Phase = :draft }
+
+pub fn Contest.check_phase(self, needed: Phase) {
+  claim succeeds == (@phase == needed)
+
+  if @phase != needed {
+    fail error.conflict("the contest's phase is {@phase}, and not {needed}", code: "wrong_phase")
+  }
+}

@@ -1,4 +1,5 @@
 // The routes that set up a contest, and show its terms to anyone.
+import error
 import json { Json }
 import server/http { Anyone, Created, Reply, Request, Response, Staff }
 import server/verbs { Verbs }
@@ -6,6 +7,7 @@ import ./boxes { MinOverlap }
 import ./catalog { Catalog, Name }
 import ./contest { Contest, Phase, Title }
 import ./state { State, database }
+import ./uploads
 
 pub fn add_routes(edit router: http.Router<Text>) {
   router.read("GET /contests", list)
@@ -13,6 +15,9 @@ pub fn add_routes(edit router: http.Router<Text>) {
   router.with(http.Options { max_body: 8 << 20, cpu: 2s }, group => {
     group.write("POST /contests", create)
   })
+
+  router.with(uploads.route_options, group => group.write("PUT /contests/:id/answers", set_answers))
+  router.write("POST /contests/:id/open", open)
 }
 
 data NewContest is Json {
@@ -37,6 +42,31 @@ fn create(organizer: Staff<Text>, request: Request, new: NewContest) -> Response
     state.contests.insert(id, contest)
     state.catalogs.insert(id, Frozen.of(catalog))
     Created(summary(id, contest)).respond()
+  })
+}
+
+// No route sends the answers back, and the reply doesn't even count them.
+fn set_answers(organizer: Staff<Text>, request: Request, id: Str, file: http.Body) -> Response {
+  catalog = database.state().catalog(id)
+  answers = request.compute(() => uploads.read_answers(file.bytes, catalog))
+  database.write(request, organizer, (state, _) => {
+    state.contest(id).check_phase(:draft)
+    state.set_answers(id, answers.public, answers.private)
+    http.empty(204)
+  })
+}
+
+fn open(organizer: Staff<Text>, request: Request, id: Str) -> Response {
+  database.write(request, organizer, (state, _) => {
+    var contest = state.contest(id)
+    contest.check_phase(:draft)
+    if not state.public_answers.has(id) {
+      fail error.conflict("the contest has no answers yet", code: "no_answers")
+    }
+
+    contest.phase = :open
+    state.contests.put(id, contest)
+    http.json_of(200, summary(id, contest))
   })
 }
 

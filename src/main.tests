@@ -21,6 +21,22 @@ const terms = """
   "labels":["tea","milk"]}
   """
 
+// The public scene has four cartons of milk in a row, and each private scene has one tea.
+const answers = """
+  scene,label,left,top,right,bottom
+  bin-2,milk,0,0,10,10
+  bin-2,milk,10,0,20,10
+  bin-2,milk,20,0,30,10
+  bin-2,milk,30,0,40,10
+  bin-1,tea,0,0,10,10
+  bin-3,tea,0,0,10,10
+  """
+
+// Returns the new contest's path.
+fn draft_contest(organizer: TestClient) -> Text {
+  "/contests/{organizer.post("/contests", terms).text_at("id")}"
+}
+
 test "only an organizer creates a contest" {
   with_server(() => {
     expect anonymous().post("/contests", terms).status() == 401
@@ -51,5 +67,27 @@ test "terms that make no sense are refused" {
     }
 
     expect olga.get("/contests").int_at("contests.size") == 0
+  })
+}
+
+test "a contest opens once it has answers, which can then no longer be replaced" {
+  with_server(() => {
+    (olga, ann) = (log_in("olga"), sign_up("ann"))
+    contest = draft_contest(olga)
+    refused = olga.put("{contest}/answers", answers.replace("tea", "rice"), :text)
+    expect refused.status() == 400
+    expect refused.text_at("message") == "line 6: the contest has no such label"
+    expect olga.post("{contest}/open", "").text_at("error") == "no_answers"
+
+    expect ann.put("{contest}/answers", answers, :text).status() == 403
+    for _ in 0..2 {
+      expect olga.put("{contest}/answers", answers, :text).status() == 204
+    }
+
+    expect ann.post("{contest}/open", "").status() == 403
+    expect olga.post("{contest}/open", "").text_at("phase") == "open"
+
+    expect olga.put("{contest}/answers", answers, :text).text_at("error") == "wrong_phase"
+    expect olga.post("{contest}/open", "").text_at("error") == "wrong_phase"
   })
 }

@@ -3,7 +3,8 @@ import error
 import server/saved_state { Tx }
 import server/store
 import ./catalog { Catalog }
-import ./contest { Contest }
+import ./contest { Contest, Phase }
+import ./matching { Answers }
 
 pub const organizer_role = 1
 
@@ -11,6 +12,8 @@ pub type State {
   // These are keyed by the contest's id.
   pub contests: store.Table<Text, Contest> = store.Table(),
   pub catalogs: store.Table<Text, Frozen<Catalog>> = store.Table(),
+  pub readonly public_answers: store.Table<Text, Frozen<Answers>> = store.Table(),
+  private_answers: store.Table<Text, Frozen<Answers>> = store.Table(),
 }
 
 pub State is store.Tables
@@ -21,15 +24,52 @@ pub const database = saved_state.Database<State>.new()
 pub fn State.contest(self, id: Str) -> Contest { error.found(@contests.get(id)) }
 pub fn State.catalog(self, id: Str) -> Frozen<Catalog> { error.found(@catalogs.get(id)) }
 
+fn State.is_in_phase(self, id: Str, phase: Phase) -> Bool { @contests.get(id)?.phase == phase }
+
+pub fn State.set_answers(edit self, id: Str, public: Frozen<Answers>, private: Frozen<Answers>) {
+  @public_answers.put(id, public)
+  @private_answers.put(id, private)
+}
+
 pub State is saved_state.Stored {
   keeps_members = true
 
+  // This runs after every change, whichever route or job made it. If a rule is broken, nothing is
+  // saved. One that's followed by `proved require` is also proved never to be broken.
   fn rules(before: State, after: State, edit tx: Tx) {
-    State { contests, catalogs } = after
+    // A new table won't compile until it's listed here. Give it a rule.
+    State { contests, catalogs, public_answers, private_answers } = after
     is_organizer = tx.role >= organizer_role
 
     run_by_organizer = contests.all_changes(before.contests, (_, _, _) => is_organizer)
       and catalogs.all_changes(before.catalogs, (_, _, _) => is_organizer)
+      and public_answers.all_changes(before.public_answers, (_, _, _) => is_organizer)
+      and private_answers.all_changes(before.private_answers, (_, _, _) => is_organizer)
     tx.guard_rule("only an organizer sets up or runs a contest", run_by_organizer)
+
+    terms_are_fixed = contests.all_changes(before.contests, (_, was, now) => is_next_step(was, now))
+      and catalogs.all_old_rows(before.catalogs, _ => false)
+    kept_terms = tx.keeps_rule("a contest keeps its terms, and never goes back", terms_are_fixed)
+    proved require kept_terms
+
+    answers_are_fixed = public_answers.all_changes(
+      before.public_answers,
+      (id, _, _) => before.is_in_phase(id, :draft),
+    )
+      and private_answers.all_changes(
+        before.private_answers,
+        (id, _, _) => before.is_in_phase(id, :draft),
+      )
+    kept_answers = tx.keeps_rule("answers change only in a draft", answers_are_fixed)
+    proved require kept_answers
   }
+}
+
+fn is_next_step(was: Contest?, now: Contest?) -> Bool {
+  later = now else return false
+  earlier = was else return later.phase == :draft
+  later == Contest { ..earlier, phase: later.phase }
+    and (earlier.phase, later.phase) is (:draft, :draft | :open)
+      | (:open, :open | :closed)
+      | (:closed, :closed)
 }

@@ -10,8 +10,47 @@ fn is_allowed(before: State, user_id: Str, make_edit: fn(edit State)) -> Bool {
   tx.broken_rule is none
 }
 
-test "only an organizer sets up a contest" {
-  contest = Contest { title: "Bins", min_overlap: 0.5 }
-  expect is_allowed(State {}, "olga", state => state.contests.insert("c", contest))
-  expect not is_allowed(State {}, "ann", state => state.contests.insert("c", contest))
+// A State with one contest, whose id is "c".
+fn state_in(phase: Phase) -> State {
+  var state = State {}
+  state.contests.insert("c", Contest { title: "Bins", min_overlap: 0.5, phase })
+  state.catalogs.insert("c", Frozen.of(Catalog(["a"], ["b"], ["milk"])))
+  state
+}
+
+fn some_answers() -> Frozen<Answers> { Frozen.of(Answers { scenes: Map() }) }
+
+fn set_phase(edit state: State, phase: Phase) {
+  _ = state.contests.update("c", contest => { contest.phase = phase })
+}
+
+test "only an organizer sets up or runs a contest" {
+  (user, draft) = (each("olga", "ann"), state_in(:draft))
+  allowed = user == "olga"
+  expect is_allowed(draft, user, state => state.contests.insert("d", draft.contest("c"))) == allowed
+  expect is_allowed(draft, user, state => state.catalogs.insert("d", draft.catalog("c"))) == allowed
+  expect is_allowed(draft, user, state => state.public_answers.put("c", some_answers())) == allowed
+  expect is_allowed(draft, user, state => state.private_answers.put("c", some_answers())) == allowed
+  expect is_allowed(draft, user, state => set_phase(edit state, :open)) == allowed
+}
+
+test "a contest goes forward one phase at a time" {
+  (from, to) = (each(Phase.all), each(Phase.all))
+  expect is_allowed(state_in(from), "olga", state => set_phase(edit state, to))
+    == (0 <= Int(to) - Int(from) <= 1)
+}
+
+test "a contest keeps its terms" {
+  before = state_in(each(Phase.all))
+  eased = Contest { ..before.contest("c"), min_overlap: 0.1 }
+  swapped = Frozen.of(Catalog(["b"], ["a"], ["milk"]))
+  expect not is_allowed(before, "olga", state => state.contests.put("c", eased))
+  expect not is_allowed(before, "olga", state => state.contests.remove("c"))
+  expect not is_allowed(before, "olga", state => state.catalogs.put("c", swapped))
+}
+
+test "answers change only in a draft" {
+  before = state_in(each(:open, :closed))
+  expect not is_allowed(before, "olga", state => state.public_answers.put("c", some_answers()))
+  expect not is_allowed(before, "olga", state => state.private_answers.put("c", some_answers()))
 }

@@ -2,9 +2,13 @@
 // quotes the file, because refusals are logged.
 import csv
 import error
+import server/http
 import ./boxes { Coordinate, Rect }
 import ./catalog { Catalog, number_of }
 import ./matching { Answers, Confidence, Item, Prediction, SceneNumber }
+
+// The limits for a route that takes one of these files.
+pub const route_options = http.Options { max_body: 64 << 20, cpu: 10s, time_limit: 5m }
 
 const max_lines = 500_000
 const max_columns = 50
@@ -17,7 +21,7 @@ const item_columns: List<Literal> = ["scene", "label", "left", "top", "right", "
 type Pixels = Decimal(2)
 type Billionths = Decimal(9)
 
-pub data SplitAnswers { public: Answers, private: Answers }
+pub data SplitAnswers { public: Frozen<Answers>, private: Frozen<Answers> }
 
 pub fn read_entry(file: [u8], catalog: Catalog) -> List<Prediction> {
   var predictions = List<Prediction>()
@@ -46,7 +50,7 @@ pub fn read_answers(file: [u8], catalog: Catalog) -> SplitAnswers {
 
   error.check(public.item_count() > 0, "the public scenes have no items")
   error.check(private.item_count() > 0, "the private scenes have no items")
-  SplitAnswers { public, private }
+  SplitAnswers { public: Frozen.of(public), private: Frozen.of(private) }
 }
 
 fn each_line(
