@@ -2,7 +2,7 @@
 import ./boxes { MinOverlap }
 import ./matching { Answers, ItemId, Prediction, match_items }
 
-type Millionths = Decimal(6)
+pub type Millionths = Decimal(6)
 pub type Score = Millionths where 0 <= it <= 1
 
 // Precision is worked out to twelve places, six more than a score keeps.
