@@ -1,4 +1,4 @@
-// A contest's terms, and how far along it is.
+// What's stored about a contest, and about each vendor in it.
 import error
 import ./boxes { MinOverlap }
 
@@ -15,3 +15,5 @@ pub fn Contest.check_phase(self, needed: Phase) {
     fail error.conflict("the contest's phase is {@phase}, and not {needed}", code: "wrong_phase")
   }
 }
+
+pub data Vendor { name: Text }

@@ -12,10 +12,12 @@ import server/saved_state
 import ./accounts
 import ./contests
 import ./state { database, organizer_role }
+import ./vendors
 
 fn add_routes(edit router: http.Router<Text>) {
   accounts.add_routes(edit router)
   contests.add_routes(edit router)
+  vendors.add_routes(edit router)
   router.health("/healthz", () => true)
 }
 

@@ -1,4 +1,5 @@
 // These tests run the real server on a simulated network, disk and clock.
+import json
 import server/scenarios { Reply, TestClient, anonymous, as_user, kill, start }
 
 with scenarios
@@ -35,6 +36,10 @@ const answers = """
 // Returns the new contest's path.
 fn draft_contest(organizer: TestClient) -> Text {
   "/contests/{organizer.post("/contests", terms).text_at("id")}"
+}
+
+fn admit(organizer: TestClient, contest: Str, name: Str) -> Reply {
+  organizer.post("{contest}/vendors", json.object().put("name", name).finish())
 }
 
 test "only an organizer creates a contest" {
@@ -89,5 +94,20 @@ test "a contest opens once it has answers, which can then no longer be replaced"
 
     expect olga.put("{contest}/answers", answers, :text).text_at("error") == "wrong_phase"
     expect olga.post("{contest}/open", "").text_at("error") == "wrong_phase"
+  })
+}
+
+test "the organizer admits each vendor once, and can't be one" {
+  with_server(() => {
+    (olga, ann) = (log_in("olga"), sign_up("ann"))
+    contest = draft_contest(olga)
+    expect admit(ann, contest, "ann").status() == 403
+    expect admit(olga, contest, "ann").status() == 201
+    expect admit(olga, contest, "ANN").text_at("error") == "already_admitted"
+    expect admit(olga, contest, "bo").text_at("error") == "no_account"
+    expect admit(olga, contest, "olga").text_at("error") == "is_organizer"
+    expect admit(olga, "/contests/other", "ann").status() == 404
+    expect olga.get("{contest}/vendors").json_at("vendors") == `["ann"]`
+    expect ann.get("{contest}/vendors").status() == 403
   })
 }

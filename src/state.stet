@@ -3,10 +3,13 @@ import error
 import server/saved_state { Tx }
 import server/store
 import ./catalog { Catalog }
-import ./contest { Contest, Phase }
+import ./contest { Contest, Phase, Vendor }
 import ./matching { Answers }
 
 pub const organizer_role = 1
+
+// A contest's id, and the id of the vendor's account.
+pub type VendorKey = (Text, Text)
 
 pub type State {
   // These are keyed by the contest's id.
@@ -14,6 +17,8 @@ pub type State {
   pub catalogs: store.Table<Text, Frozen<Catalog>> = store.Table(),
   pub readonly public_answers: store.Table<Text, Frozen<Answers>> = store.Table(),
   private_answers: store.Table<Text, Frozen<Answers>> = store.Table(),
+
+  pub vendors: store.Table<VendorKey, Vendor> = store.Table(),
 }
 
 pub State is store.Tables
@@ -38,7 +43,7 @@ pub State is saved_state.Stored {
   // saved. One that's followed by `proved require` is also proved never to be broken.
   fn rules(before: State, after: State, edit tx: Tx) {
     // A new table won't compile until it's listed here. Give it a rule.
-    State { contests, catalogs, public_answers, private_answers } = after
+    State { contests, catalogs, public_answers, private_answers, vendors } = after
     is_organizer = tx.role >= organizer_role
 
     run_by_organizer = contests.all_changes(before.contests, (_, _, _) => is_organizer)
@@ -62,6 +67,12 @@ pub State is saved_state.Stored {
       )
     kept_answers = tx.keeps_rule("answers change only in a draft", answers_are_fixed)
     proved require kept_answers
+
+    admitted_by_organizer = vendors.all_changes(before.vendors, ((id, _), was, _) => {
+      was is not none or (is_organizer and not before.is_in_phase(id, :closed))
+    })
+
+    tx.guard_rule("only an organizer admits a vendor, and before closing", admitted_by_organizer)
   }
 }
 

@@ -10,11 +10,12 @@ fn is_allowed(before: State, user_id: Str, make_edit: fn(edit State)) -> Bool {
   tx.broken_rule is none
 }
 
-// A State with one contest, whose id is "c".
+// A State with one contest, whose id is "c", and in which Ann is a vendor.
 fn state_in(phase: Phase) -> State {
   var state = State {}
   state.contests.insert("c", Contest { title: "Bins", min_overlap: 0.5, phase })
   state.catalogs.insert("c", Frozen.of(Catalog(["a"], ["b"], ["milk"])))
+  state.vendors.insert(("c", "ann"), Vendor { name: "ann" })
   state
 }
 
@@ -53,4 +54,11 @@ test "answers change only in a draft" {
   before = state_in(each(:open, :closed))
   expect not is_allowed(before, "olga", state => state.public_answers.put("c", some_answers()))
   expect not is_allowed(before, "olga", state => state.private_answers.put("c", some_answers()))
+}
+
+test "only an organizer admits a vendor, and before closing" {
+  (user, phase) = (each("olga", "bo"), each(Phase.all))
+  bo = Vendor { name: "bo" }
+  expect is_allowed(state_in(phase), user, state => state.vendors.insert(("c", "bo"), bo))
+    == (user == "olga" and phase != :closed)
 }
