@@ -6,6 +6,7 @@ import server/verbs { Verbs }
 import ./boxes { MinOverlap }
 import ./catalog { Catalog, Name }
 import ./contest { Contest, Phase, Title }
+import ./ladder { Step }
 import ./state { State, database }
 import ./uploads
 
@@ -26,6 +27,7 @@ data NewContest is Json {
   private_scenes: List<Name>,
   labels: List<Name>,
   min_overlap: MinOverlap = 0.5,
+  step: Step = 0.01,
 }
 
 data Summary is Json { id: Text, title: Text, phase: Phase }
@@ -36,7 +38,7 @@ fn summary(id: Str, contest: Contest) -> Summary {
 
 fn create(organizer: Staff<Text>, request: Request, new: NewContest) -> Response {
   catalog = Catalog(new.public_scenes, new.private_scenes, new.labels)
-  contest = Contest { title: new.title, min_overlap: new.min_overlap }
+  contest = Contest { title: new.title, min_overlap: new.min_overlap, step: new.step }
   database.write(request, organizer, (state, tx) => {
     id = tx.new_id()
     state.contests.insert(id, contest)
@@ -88,6 +90,7 @@ data Details is Json {
   title: Text,
   phase: Phase,
   min_overlap: MinOverlap,
+  step: Step,
   public_scene_count: Int,
   scenes: List<Text>,
   labels: List<Text>,
@@ -101,6 +104,7 @@ fn show(_: Anyone, request: Request, id: Str) -> Details {
       title: contest.title,
       phase: contest.phase,
       min_overlap: contest.min_overlap,
+      step: contest.step,
       public_scene_count: catalog.public_scenes.size,
       scenes: catalog.scenes,
       labels: catalog.labels,

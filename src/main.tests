@@ -1,5 +1,6 @@
 // These tests run the real server on a simulated network, disk and clock.
 import json
+import tasks
 import server/scenarios { Reply, TestClient, anonymous, as_user, kill, start }
 
 with scenarios
@@ -42,6 +43,27 @@ fn admit(organizer: TestClient, contest: Str, name: Str) -> Reply {
   organizer.post("{contest}/vendors", json.object().put("name", name).finish())
 }
 
+// The vendors must have signed up.
+fn open_contest(organizer: TestClient, vendors: [Str], setting: Str = "") -> Text {
+  id = organizer.post("/contests", terms.replace("}", "{setting}}")).text_at("id")
+  contest = "/contests/{id}"
+  expect organizer.put("{contest}/answers", answers, :text).status() == 204
+  for name in vendors { expect admit(organizer, contest, name).status() == 201 }
+  expect organizer.post("{contest}/open", "").status() == 200
+  contest
+}
+
+// An entry that finds this many of the four public items, and of the two private ones.
+fn finding(public: Int, private: Int) -> Text {
+  lines = answers.lines()
+  found = lines[1..1 + public] + lines[5..5 + private]
+  "{lines[0]},confidence\n" + found.map(line => "{line},0.9\n").join("")
+}
+
+fn enter(vendor: TestClient, contest: Str, file: Str) -> Reply {
+  vendor.post("{contest}/entries", file, :text)
+}
+
 test "only an organizer creates a contest" {
   with_server(() => {
     expect anonymous().post("/contests", terms).status() == 401
@@ -57,7 +79,7 @@ test "anyone can read a contest's terms, but not which scenes are public" {
     expect anonymous().get("/contests/{id}").body
       == `{"id":"`
         + id
-        + `","title":"Bins","phase":"draft","min_overlap":0.50,"public_scene_count":1,`
+        + `","title":"Bins","phase":"draft","min_overlap":0.50,"step":0.010000,"public_scene_count":1,`
         + `"scenes":["bin-1","bin-2","bin-3"],"labels":["milk","tea"]}`
     expect anonymous().get("/contests/other").status() == 404
   })
@@ -67,7 +89,7 @@ test "terms that make no sense are refused" {
   with_server(() => {
     olga = log_in("olga")
     expect olga.post("/contests", terms.replace("bin-3", "bin-2")).status() == 400
-    for setting in [`"min_overlap":0`, `"min_overlap":1.01`] {
+    for setting in [`"min_overlap":0`, `"min_overlap":1.01`, `"step":0`] {
       expect olga.post("/contests", terms.replace("}", ",{setting}}")).status() == 400
     }
 
@@ -109,5 +131,79 @@ test "the organizer admits each vendor once, and can't be one" {
     expect admit(olga, "/contests/other", "ann").status() == 404
     expect olga.get("{contest}/vendors").json_at("vendors") == `["ann"]`
     expect ann.get("{contest}/vendors").status() == 403
+  })
+}
+
+test "a vendor's public score moves only on a clear gain" {
+  with_server(() => {
+    ann = sign_up("ann")
+    contest = open_contest(log_in("olga"), ["ann"], `,"step":0.3`)
+    expect ann.get("{contest}/entries").json_at("public_score") == "null"
+    expect enter(ann, contest, finding(2, 0)).body
+      == `{"number":1,"moved_public_score":true,"public_score":0.300000}`
+    expect enter(ann, contest, finding(3, 2)).body
+      == `{"number":2,"moved_public_score":false,"public_score":0.300000}`
+    expect enter(ann, contest, finding(4, 0)).body
+      == `{"number":3,"moved_public_score":true,"public_score":0.900000}`
+    expect enter(ann, contest, finding(0, 0)).body
+      == `{"number":4,"moved_public_score":false,"public_score":0.900000}`
+
+    kill()
+    start([])
+    own = ann.get("{contest}/entries")
+    expect own.json_at("public_score") == "0.900000"
+    expect own.int_at("entries.size") == 4 and own.int_at("entries.1.box_count") == 5
+  })
+}
+
+test "a contest's own overlap decides what's a match" {
+  with_server(() => {
+    (olga, ann) = (log_in("olga"), sign_up("ann"))
+    loose = finding(0, 0) + "bin-2,milk,0,0,6,10,1"
+    (usual, strict) =
+      (open_contest(olga, ["ann"]), open_contest(olga, ["ann"], `,"min_overlap":0.75`))
+    expect enter(ann, usual, loose).json_at("public_score") == "0.250000"
+    expect enter(ann, strict, loose).json_at("public_score") == "0.000000"
+  })
+}
+
+test "an entry needs an admitted vendor, an open contest and a valid file" {
+  with_server(() => {
+    (olga, ann, bo) = (log_in("olga"), sign_up("ann"), sign_up("bo"))
+    (draft, contest) = (draft_contest(olga), open_contest(olga, ["ann"]))
+    expect admit(olga, draft, "ann").status() == 201
+    expect enter(ann, draft, finding(1, 1)).text_at("error") == "wrong_phase"
+    expect enter(ann, "/contests/other", finding(1, 1)).status() == 404
+    expect enter(ann, contest, answers).status() == 400
+    expect enter(anonymous(), contest, finding(1, 1)).status() == 401
+    for outsider in [bo, olga] {
+      expect enter(outsider, contest, finding(1, 1)).text_at("error") == "not_a_vendor"
+      expect outsider.get("{contest}/entries").status() == 403
+    }
+
+    expect ann.get("{contest}/entries").int_at("entries.size") == 0
+  })
+}
+
+test "a vendor has 100 entries, and no more" {
+  with_server(() => {
+    ann = sign_up("ann")
+    contest = open_contest(log_in("olga"), ["ann"])
+    for number in 1..=100 {
+      expect enter(ann, contest, finding(1, 0)).int_at("number") == number
+    }
+
+    expect enter(ann, contest, finding(4, 0)).text_at("error") == "too_many_entries"
+    expect ann.get("{contest}/entries").json_at("public_score") == "0.250000"
+  })
+}
+
+test "entries that arrive together each get a number, and the best holds the public score" {
+  with_server(() => {
+    ann = sign_up("ann")
+    contest = open_contest(log_in("olga"), ["ann"])
+    replies = simulate(only: [], () => tasks.map_index(3, i => enter(ann, contest, finding(i, 0))))
+    expect replies.map(reply => reply.int_at("number")).sorted() == [1, 2, 3]
+    expect ann.get("{contest}/entries").json_at("public_score") == "0.500000"
   })
 }

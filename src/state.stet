@@ -3,13 +3,17 @@ import error
 import server/saved_state { Tx }
 import server/store
 import ./catalog { Catalog }
-import ./contest { Contest, Phase, Vendor }
-import ./matching { Answers }
+import ./contest { Contest, Entry, Phase, Vendor }
+import ./ladder
+import ./matching { Answers, Prediction }
 
 pub const organizer_role = 1
 
 // A contest's id, and the id of the vendor's account.
 pub type VendorKey = (Text, Text)
+
+// The same, and the entry's number.
+pub type EntryKey = (Text, Text, Int)
 
 pub type State {
   // These are keyed by the contest's id.
@@ -19,6 +23,10 @@ pub type State {
   private_answers: store.Table<Text, Frozen<Answers>> = store.Table(),
 
   pub vendors: store.Table<VendorKey, Vendor> = store.Table(),
+  pub entries: store.Table<EntryKey, Entry> = store.Table(),
+
+  // These are large, and are only read again at closing.
+  pub predictions: store.Table<EntryKey, Frozen<List<Prediction>>, store.OnDisk> = store.Table(),
 }
 
 pub State is store.Tables
@@ -30,6 +38,10 @@ pub fn State.contest(self, id: Str) -> Contest { error.found(@contests.get(id)) 
 pub fn State.catalog(self, id: Str) -> Frozen<Catalog> { error.found(@catalogs.get(id)) }
 
 fn State.is_in_phase(self, id: Str, phase: Phase) -> Bool { @contests.get(id)?.phase == phase }
+
+fn State.may_enter(self, id: Str, vendor_id: Str, user_id: Str) -> Bool {
+  vendor_id == user_id and @vendors.has((id, user_id)) and @is_in_phase(id, :open)
+}
 
 pub fn State.set_answers(edit self, id: Str, public: Frozen<Answers>, private: Frozen<Answers>) {
   @public_answers.put(id, public)
@@ -43,7 +55,8 @@ pub State is saved_state.Stored {
   // saved. One that's followed by `proved require` is also proved never to be broken.
   fn rules(before: State, after: State, edit tx: Tx) {
     // A new table won't compile until it's listed here. Give it a rule.
-    State { contests, catalogs, public_answers, private_answers, vendors } = after
+    State { contests, catalogs, public_answers, private_answers, vendors, entries, predictions } =
+      after
     is_organizer = tx.role >= organizer_role
 
     run_by_organizer = contests.all_changes(before.contests, (_, _, _) => is_organizer)
@@ -73,6 +86,30 @@ pub State is saved_state.Stored {
     })
 
     tx.guard_rule("only an organizer admits a vendor, and before closing", admitted_by_organizer)
+
+    only_own_in_time = vendors.all_changes(before.vendors, ((id, vendor), was, _) => {
+      was is none or before.may_enter(id, vendor, tx.user_id)
+    })
+      and entries.all_changes(before.entries, ((id, vendor, _), was, _) => {
+        was is none and before.may_enter(id, vendor, tx.user_id)
+      })
+      and predictions.all_changes(before.predictions, ((id, vendor, _), was, _) => {
+        was is none and before.may_enter(id, vendor, tx.user_id)
+      })
+
+    kept_own = tx.keeps_rule(
+      "a vendor acts only for themselves, while it's open, and never edits an entry",
+      only_own_in_time,
+    )
+    proved require kept_own
+
+    moves_clearly = vendors.all_changes(before.vendors, ((id, _), was, now) => {
+      before.contests.get(id) is some(contest)
+        and ladder.may_follow(was?.standing, now?.standing, contest.step)
+    })
+
+    kept_ladder = tx.keeps_rule("a public score moves only on a clear gain", moves_clearly)
+    proved require kept_ladder
   }
 }
 

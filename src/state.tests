@@ -1,6 +1,8 @@
 // These tests break each rule in `State.rules` on purpose. The routes never do, so nothing else
 // would notice if a rule were weakened or removed.
 
+import ./scoring
+
 // Returns whether the rules let this user make the edit. Olga is the organizer.
 fn is_allowed(before: State, user_id: Str, make_edit: fn(edit State)) -> Bool {
   role = if user_id == "olga" { organizer_role } else { 0 }
@@ -13,7 +15,7 @@ fn is_allowed(before: State, user_id: Str, make_edit: fn(edit State)) -> Bool {
 // A State with one contest, whose id is "c", and in which Ann is a vendor.
 fn state_in(phase: Phase) -> State {
   var state = State {}
-  state.contests.insert("c", Contest { title: "Bins", min_overlap: 0.5, phase })
+  state.contests.insert("c", Contest { title: "Bins", min_overlap: 0.5, step: 0.01, phase })
   state.catalogs.insert("c", Frozen.of(Catalog(["a"], ["b"], ["milk"])))
   state.vendors.insert(("c", "ann"), Vendor { name: "ann" })
   state
@@ -61,4 +63,39 @@ test "only an organizer admits a vendor, and before closing" {
   bo = Vendor { name: "bo" }
   expect is_allowed(state_in(phase), user, state => state.vendors.insert(("c", "bo"), bo))
     == (user == "olga" and phase != :closed)
+}
+
+fn set_standing(edit state: State, take standing: ladder.Standing?) {
+  state.vendors.put(("c", "ann"), Vendor { name: "ann", standing })
+}
+
+fn standing_at(score: scoring.Score) -> ladder.Standing { ladder.climb(none, 1, score, 0.01) }
+
+test "a vendor acts only for themselves, and only while the contest is open" {
+  (user, phase) = (each("ann", "bo", "olga"), each(Phase.all))
+  (before, allowed) = (state_in(phase), user == "ann" and phase == :open)
+  key: EntryKey = ("c", "ann", 1)
+  entry = Entry { received_at: Moment.epoch(), box_count: 0 }
+  boxes = Frozen.of(List<Prediction>())
+  expect is_allowed(before, user, state => state.entries.insert(key, entry)) == allowed
+  expect is_allowed(before, user, state => state.predictions.insert(key, boxes)) == allowed
+  expect is_allowed(before, user, state => set_standing(edit state, standing_at(0.5))) == allowed
+  expect not is_allowed(before, "bo", state => state.entries.insert(("c", "bo", 1), entry))
+}
+
+test "an entry can't be taken back" {
+  var before = state_in(:open)
+  before.entries.insert(("c", "ann", 1), Entry { received_at: Moment.epoch(), box_count: 0 })
+  before.predictions.insert(("c", "ann", 1), Frozen.of(List<Prediction>()))
+  expect not is_allowed(before, "ann", state => state.entries.remove(("c", "ann", 1)))
+  expect not is_allowed(before, "ann", state => state.predictions.remove(("c", "ann", 1)))
+}
+
+test "a public score moves only on a clear gain, and can't be reset" {
+  var before = state_in(:open)
+  set_standing(edit before, standing_at(0.5))
+  expect is_allowed(before, "ann", state => set_standing(edit state, standing_at(0.51)))
+  expect not is_allowed(before, "ann", state => set_standing(edit state, standing_at(0.509999)))
+  expect not is_allowed(before, "ann", state => set_standing(edit state, none))
+  expect not is_allowed(before, "ann", state => state.vendors.remove(("c", "ann")))
 }

@@ -1,0 +1,96 @@
+// The routes by which a vendor sends entries, and sees their own. Each finds its rows by the
+// caller's id, so no request can name another vendor's.
+import error
+import json { Json }
+import server/http { Created, Reply, Request, Response, SignedIn }
+import server/saved_state { Tx }
+import server/verbs { Verbs }
+import ./contest { Entry, Vendor }
+import ./ladder
+import ./matching { Prediction }
+import ./scoring { Score }
+import ./state { State, database }
+import ./uploads
+
+const max_entries = 100
+
+pub fn add_routes(edit router: http.Router<Text>) {
+  router.read("GET /contests/:id/entries", list)
+  router.with(uploads.route_options, group => group.write("POST /contests/:id/entries", submit))
+}
+
+fn find_vendor(state: State, id: Str, user_id: Str) -> Vendor {
+  _ = state.contest(id)
+  state.vendors.get((id, user_id))
+    else fail error.forbidden("the organizer hasn't admitted you", code: "not_a_vendor")
+}
+
+// An entry that has been read, with its exact score on the public scenes, which is never sent.
+data Scored { predictions: Frozen<List<Prediction>>, public_score: Score }
+
+data Receipt is Json { number: Int, moved_public_score: Bool, public_score: Score }
+
+fn submit(caller: SignedIn<Text>, request: Request, id: Str, file: http.Body) -> Response {
+  scored = read_and_score(request, id, caller.id, file.bytes)
+  database.write(
+    request,
+    caller,
+    (state, tx) => Created(add_entry(edit state, tx, id, scored)).respond(),
+  )
+}
+
+// This is too slow to be part of the change, but what it reads is fixed once a contest has opened.
+// It lets a closed contest through, so that a retry of an entry that was in time gets its receipt.
+fn read_and_score(request: Request, id: Str, user_id: Str, file: [u8]) -> Scored {
+  state = database.state()
+  _ = find_vendor(state, id, user_id)
+  (contest, catalog) = (state.contest(id), state.catalog(id))
+  if contest.phase != :closed { contest.check_phase(:open) }
+  answers = state.public_answers.get(id) else panic("a contest opens only with answers")
+
+  request.compute(() => {
+    predictions = uploads.read_entry(file, catalog)
+    public_score = scoring.score(answers, predictions, contest.min_overlap)
+    Scored { predictions: Frozen.of(predictions), public_score }
+  })
+}
+
+fn add_entry(edit state: State, tx: Tx, id: Str, scored: Scored) -> Receipt {
+  contest = state.contest(id)
+  contest.check_phase(:open)
+  var vendor = find_vendor(state, id, tx.user_id)
+  number = state.entries.count_under((id, tx.user_id)) + 1
+  if number > max_entries {
+    fail error.conflict("a vendor has at most {max_entries} entries", code: "too_many_entries")
+  }
+
+  standing = ladder.climb(vendor.standing, number, scored.public_score, contest.step)
+  vendor.standing = standing
+  state.vendors.put((id, tx.user_id), vendor)
+
+  key = (Text(id), tx.user_id, number)
+  state.entries.insert(key, Entry { received_at: tx.now, box_count: scored.predictions.size })
+  state.predictions.insert(key, scored.predictions)
+  Receipt {
+    number,
+    moved_public_score: standing.entry == number,
+    public_score: standing.shown(contest.step),
+  }
+}
+
+data EntryLine is Json { number: Int, received_at: Moment, box_count: Int }
+data OwnEntries { public_score: Score?, entries: List<EntryLine> }
+OwnEntries is Json { writes_null = true }
+
+fn list(caller: SignedIn<Text>, request: Request, id: Str) -> OwnEntries {
+  database.read(request, state => {
+    (vendor, step) = (find_vendor(state, id, caller.id), state.contest(id).step)
+    rows = state.entries.all().under((id, caller.id)).to_list()
+    OwnEntries {
+      public_score: vendor.standing.map(standing => standing.shown(step)),
+      entries: rows.map((((_, _, number), entry)) => {
+        EntryLine { number, received_at: entry.received_at, box_count: entry.box_count }
+      }),
+    }
+  })
+}
