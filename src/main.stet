@@ -13,6 +13,7 @@ import server/saved_state_disk
 import ./accounts
 import ./contests
 import ./entries
+import ./leaderboard
 import ./state { database, organizer_role }
 import ./vendors
 
@@ -21,6 +22,7 @@ fn add_routes(edit router: http.Router<Text>) {
   contests.add_routes(edit router)
   vendors.add_routes(edit router)
   entries.add_routes(edit router)
+  leaderboard.add_routes(edit router)
   router.health("/healthz", () => true)
 }
 

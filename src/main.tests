@@ -64,6 +64,16 @@ fn enter(vendor: TestClient, contest: Str, file: Str) -> Reply {
   vendor.post("{contest}/entries", file, :text)
 }
 
+// The places in a leaderboard or a ranking, on one line.
+fn places_in(reply: Reply) -> Text {
+  List
+    .filled_by(reply.int_at("places.size"), at => {
+      place = "places.{at}"
+      "{reply.int_at("{place}.rank")} {reply.text_at("{place}.vendor")} {reply.json_at("{place}.score")}"
+    })
+    .join(", ")
+}
+
 test "only an organizer creates a contest" {
   with_server(() => {
     expect anonymous().post("/contests", terms).status() == 401
@@ -205,5 +215,22 @@ test "entries that arrive together each get a number, and the best holds the pub
     replies = simulate(only: [], () => tasks.map_index(3, i => enter(ann, contest, finding(i, 0))))
     expect replies.map(reply => reply.int_at("number")).sorted() == [1, 2, 3]
     expect ann.get("{contest}/entries").json_at("public_score") == "0.500000"
+  })
+}
+
+test "the leaderboard shows rounded scores, and doesn't break a tie by the exact ones" {
+  with_server(() => {
+    (olga, ann, bo, cy) = (log_in("olga"), sign_up("ann"), sign_up("bo"), sign_up("cy"))
+    _ = sign_up("dee")
+    contest = open_contest(olga, ["ann", "bo", "cy", "dee"], `,"step":0.4`)
+    other = open_contest(olga, ["ann"])
+    for (vendor, found) in [(bo, 3), (ann, 2), (cy, 4)] {
+      expect enter(vendor, contest, finding(found, 0)).status() == 201
+    }
+
+    expect places_in(anonymous().get("{contest}/leaderboard"))
+      == "1 cy 0.800000, 2 ann 0.400000, 2 bo 0.400000"
+    expect places_in(anonymous().get("{other}/leaderboard")) == ""
+    expect anonymous().get("/contests/other/leaderboard").status() == 404
   })
 }
