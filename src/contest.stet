@@ -1,7 +1,7 @@
 // What's stored about a contest, and about each vendor in it.
 import error
 import ./boxes { MinOverlap }
-import ./ladder { Standing, Step }
+import ./ladder { EntryNumber, Standing, Step }
 
 pub type Title = Text where not it.is_blank() and it.char_count() <= 200
 
@@ -18,6 +18,16 @@ pub fn Contest.check_phase(self, needed: Phase) {
 }
 
 // `standing` is none until the vendor's first entry.
-pub data Vendor { name: Text, standing: Standing? = none }
+pub data Vendor { name: Text, standing: Standing? = none, chosen: EntryNumber? = none }
+
+// The entry that counts at closing. Until a vendor chooses, it's the one with their public score.
+pub fn Vendor.entry_to_rank(self) -> EntryNumber? {
+  claim if @chosen is not none { result == @chosen }
+
+  // A vendor who has entered is never left out for not choosing.
+  claim if @standing is not none { result is not none }
+
+  @chosen else @standing?.entry
+}
 
 pub data Entry { received_at: Moment, box_count: Size }

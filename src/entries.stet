@@ -1,12 +1,12 @@
-// The routes by which a vendor sends entries, and sees their own. Each finds its rows by the
-// caller's id, so no request can name another vendor's.
+// The routes by which a vendor sends entries, sees their own and chooses one. Each finds its rows
+// by the caller's id, so no request can name another vendor's.
 import error
 import json { Json }
 import server/http { Created, Reply, Request, Response, SignedIn }
 import server/saved_state { Tx }
 import server/verbs { Verbs }
 import ./contest { Entry, Vendor }
-import ./ladder
+import ./ladder { EntryNumber }
 import ./matching { Prediction }
 import ./scoring { Score }
 import ./state { State, database }
@@ -16,6 +16,7 @@ const max_entries = 100
 
 pub fn add_routes(edit router: http.Router<Text>) {
   router.read("GET /contests/:id/entries", list)
+  router.write("PUT /contests/:id/choice", choose)
   router.with(uploads.route_options, group => group.write("POST /contests/:id/entries", submit))
 }
 
@@ -79,7 +80,7 @@ fn add_entry(edit state: State, tx: Tx, id: Str, scored: Scored) -> Receipt {
 }
 
 data EntryLine is Json { number: Int, received_at: Moment, box_count: Int }
-data OwnEntries { public_score: Score?, entries: List<EntryLine> }
+data OwnEntries { public_score: Score?, entry_to_rank: Int?, entries: List<EntryLine> }
 OwnEntries is Json { writes_null = true }
 
 fn list(caller: SignedIn<Text>, request: Request, id: Str) -> OwnEntries {
@@ -88,9 +89,26 @@ fn list(caller: SignedIn<Text>, request: Request, id: Str) -> OwnEntries {
     rows = state.entries.all().under((id, caller.id)).to_list()
     OwnEntries {
       public_score: vendor.standing.map(standing => standing.shown(step)),
+      entry_to_rank: vendor.entry_to_rank(),
       entries: rows.map((((_, _, number), entry)) => {
         EntryLine { number, received_at: entry.received_at, box_count: entry.box_count }
       }),
     }
+  })
+}
+
+data Choice is Json { entry: EntryNumber }
+
+fn choose(caller: SignedIn<Text>, request: Request, id: Str, choice: Choice) -> Response {
+  database.write(request, caller, (state, tx) => {
+    var vendor = find_vendor(state, id, tx.user_id)
+    state.contest(id).check_phase(:open)
+    if not state.entries.has((id, tx.user_id, choice.entry)) {
+      fail error.bad_request("you have no entry with that number", code: "no_entry")
+    }
+
+    vendor.chosen = choice.entry
+    state.vendors.put((id, tx.user_id), vendor)
+    http.empty(204)
   })
 }

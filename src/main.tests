@@ -64,6 +64,10 @@ fn enter(vendor: TestClient, contest: Str, file: Str) -> Reply {
   vendor.post("{contest}/entries", file, :text)
 }
 
+fn choose(vendor: TestClient, contest: Str, entry: Int) -> Reply {
+  vendor.put("{contest}/choice", json.object().put("entry", entry).finish())
+}
+
 // The places in a leaderboard or a ranking, on one line.
 fn places_in(reply: Reply) -> Text {
   List
@@ -232,5 +236,26 @@ test "the leaderboard shows rounded scores, and doesn't break a tie by the exact
       == "1 cy 0.800000, 2 ann 0.400000, 2 bo 0.400000"
     expect places_in(anonymous().get("{other}/leaderboard")) == ""
     expect anonymous().get("/contests/other/leaderboard").status() == 404
+  })
+}
+
+test "the entry to rank follows the public score until the vendor chooses one of their own" {
+  with_server(() => {
+    (ann, bo) = (sign_up("ann"), sign_up("bo"))
+    contest = open_contest(log_in("olga"), ["ann", "bo"])
+    expect ann.get("{contest}/entries").json_at("entry_to_rank") == "null"
+    for found in [1, 3, 2] {
+      expect enter(ann, contest, finding(found, 0)).status() == 201
+    }
+
+    expect ann.get("{contest}/entries").int_at("entry_to_rank") == 2
+
+    expect choose(bo, contest, 1).text_at("error") == "no_entry"
+    expect choose(ann, contest, 4).text_at("error") == "no_entry"
+    for entry in [1, 3] { expect choose(ann, contest, entry).status() == 204 }
+    expect ann.get("{contest}/entries").json_at("public_score") == "0.750000"
+
+    expect enter(ann, contest, finding(4, 0)).status() == 201
+    expect ann.get("{contest}/entries").int_at("entry_to_rank") == 3
   })
 }

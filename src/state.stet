@@ -110,6 +110,14 @@ pub State is saved_state.Stored {
 
     kept_ladder = tx.keeps_rule("a public score moves only on a clear gain", moves_clearly)
     proved require kept_ladder
+
+    choice_exists = vendors.all_changes(before.vendors, ((id, vendor), was, now) => {
+      now?.chosen == was?.chosen
+        or (now?.chosen is some(entry) and entries.has((id, vendor, entry)))
+    })
+
+    kept_choice = tx.keeps_rule("a vendor chooses among their own entries", choice_exists)
+    proved require kept_choice
   }
 }
 

@@ -99,3 +99,14 @@ test "a public score moves only on a clear gain, and can't be reset" {
   expect not is_allowed(before, "ann", state => set_standing(edit state, none))
   expect not is_allowed(before, "ann", state => state.vendors.remove(("c", "ann")))
 }
+
+test "a vendor chooses among their own entries" {
+  var before = state_in(:open)
+  for key in [("c", "ann", 1), ("c", "bo", 2)] {
+    before.entries.insert(key, Entry { received_at: Moment.epoch(), box_count: 0 })
+  }
+
+  chosen = each(1, 2)
+  ann = Vendor { name: "ann", chosen }
+  expect is_allowed(before, "ann", state => state.vendors.put(("c", "ann"), ann)) == (chosen == 1)
+}
