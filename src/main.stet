@@ -11,11 +11,16 @@ import server/members
 import server/saved_state
 import server/saved_state_disk
 import ./accounts
+import ./closing
 import ./contests
 import ./entries
 import ./leaderboard
 import ./state { database, organizer_role }
 import ./vendors
+
+// `unsealed_answers` is the only way to read the private answers, and only the final scoring calls
+// it.
+claim never uses state.State.unsealed_answers except [closing.score_finalist]
 
 fn add_routes(edit router: http.Router<Text>) {
   accounts.add_routes(edit router)
@@ -23,6 +28,7 @@ fn add_routes(edit router: http.Router<Text>) {
   vendors.add_routes(edit router)
   entries.add_routes(edit router)
   leaderboard.add_routes(edit router)
+  closing.add_routes(edit router)
   router.health("/healthz", () => true)
 }
 

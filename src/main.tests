@@ -1,7 +1,7 @@
 // These tests run the real server on a simulated network, disk and clock.
 import json
 import tasks
-import server/scenarios { Reply, TestClient, anonymous, as_user, kill, start }
+import server/scenarios { Reply, TestClient, anonymous, as_user, becomes_true, kill, start }
 
 with scenarios
 
@@ -76,6 +76,12 @@ fn places_in(reply: Reply) -> Text {
       "{reply.int_at("{place}.rank")} {reply.text_at("{place}.vendor")} {reply.json_at("{place}.score")}"
     })
     .join(", ")
+}
+
+// Waits for the final scores, and returns the places.
+fn final_places(contest: Str) -> Text {
+  expect becomes_true(1h, () => anonymous().get("{contest}/ranking").status() == 200)
+  places_in(anonymous().get("{contest}/ranking"))
 }
 
 test "only an organizer creates a contest" {
@@ -257,5 +263,62 @@ test "the entry to rank follows the public score until the vendor chooses one of
 
     expect enter(ann, contest, finding(4, 0)).status() == 201
     expect ann.get("{contest}/entries").int_at("entry_to_rank") == 3
+  })
+}
+
+test "closing ranks each vendor's chosen entry on the private scenes alone" {
+  with_server(() => {
+    (olga, ann, bo, cy) = (log_in("olga"), sign_up("ann"), sign_up("bo"), sign_up("cy"))
+    _ = sign_up("dee")
+    contest = open_contest(olga, ["ann", "bo", "cy", "dee"])
+
+    // Ann chooses her worst public entry, Bo doesn't choose, and Dee never enters.
+    for file in [finding(2, 0), finding(0, 2), finding(3, 1)] { _ = enter(ann, contest, file) }
+    expect choose(ann, contest, 2).status() == 204
+    for file in [finding(4, 0), finding(1, 2)] { _ = enter(bo, contest, file) }
+    _ = enter(cy, contest, finding(1, 1))
+
+    for viewer in [anonymous(), ann, olga] {
+      expect viewer.get("{contest}/ranking").text_at("error") == "wrong_phase"
+    }
+
+    expect ann.post("{contest}/close", "").status() == 403
+    expect olga.post("{contest}/close", "").status() == 202
+    expect final_places(contest) == "1 ann 1.000000, 2 cy 0.500000, 3 bo 0.000000"
+    expect places_in(anonymous().get("{contest}/leaderboard"))
+      == "1 bo 1.000000, 2 ann 0.750000, 3 cy 0.250000"
+  })
+}
+
+test "a closed contest takes nothing more, but a retry of an entry gets its receipt" {
+  with_server(() => {
+    (olga, ann, _) = (log_in("olga"), sign_up("ann"), sign_up("bo"))
+    contest = open_contest(olga, ["ann"])
+    retrying = ann.with_header("idempotency-key", "k")
+    receipt = enter(retrying, contest, finding(1, 1))
+    expect olga.post("{contest}/close", "").status() == 202
+
+    expect enter(retrying, contest, finding(1, 1)).body == receipt.body
+    refusals = [
+      enter(ann, contest, finding(4, 2)),
+      choose(ann, contest, 1),
+      admit(olga, contest, "bo"),
+      olga.put("{contest}/answers", answers, :text),
+      olga.post("{contest}/open", ""),
+      olga.post("{contest}/close", ""),
+    ]
+
+    expect refusals.all(reply => reply.text_at("error") == "wrong_phase")
+    expect final_places(contest) == "1 ann 0.500000"
+  })
+}
+
+test "a contest closes only once it's open, even if nobody has entered" {
+  with_server(() => {
+    olga = log_in("olga")
+    expect olga.post("{draft_contest(olga)}/close", "").text_at("error") == "wrong_phase"
+    contest = open_contest(olga, [])
+    expect olga.post("{contest}/close", "").status() == 202
+    expect final_places(contest) == ""
   })
 }

@@ -1,4 +1,5 @@
-// The stored data, and the rules that every change to it follows.
+// The stored data, and the rules that every change to it follows. This is the only module that can
+// reach the private answers, so keep handlers out of it.
 import error
 import server/saved_state { Tx }
 import server/store
@@ -6,6 +7,7 @@ import ./catalog { Catalog }
 import ./contest { Contest, Entry, Phase, Vendor }
 import ./ladder
 import ./matching { Answers, Prediction }
+import ./scoring { Score }
 
 pub const organizer_role = 1
 
@@ -27,6 +29,8 @@ pub type State {
 
   // These are large, and are only read again at closing.
   pub predictions: store.Table<EntryKey, Frozen<List<Prediction>>, store.OnDisk> = store.Table(),
+
+  pub final_scores: store.Table<VendorKey, Score> = store.Table(),
 }
 
 pub State is store.Tables
@@ -48,15 +52,32 @@ pub fn State.set_answers(edit self, id: Str, public: Frozen<Answers>, private: F
   @private_answers.put(id, private)
 }
 
+pub fn State.unsealed_answers(self, id: Str) -> Frozen<Answers>? {
+  // The private answers can't be read until their contest has closed.
+  claim if result is not none { @contests.row(id)?.phase == :closed }
+
+  if @is_in_phase(id, :closed) { @private_answers.get(id) } else { none }
+}
+
 pub State is saved_state.Stored {
   keeps_members = true
+  keeps_jobs = true
 
   // This runs after every change, whichever route or job made it. If a rule is broken, nothing is
   // saved. One that's followed by `proved require` is also proved never to be broken.
   fn rules(before: State, after: State, edit tx: Tx) {
     // A new table won't compile until it's listed here. Give it a rule.
-    State { contests, catalogs, public_answers, private_answers, vendors, entries, predictions } =
-      after
+    State {
+      contests,
+      catalogs,
+      public_answers,
+      private_answers,
+      vendors,
+      entries,
+      predictions,
+      final_scores,
+    } = after
+
     is_organizer = tx.role >= organizer_role
 
     run_by_organizer = contests.all_changes(before.contests, (_, _, _) => is_organizer)
@@ -118,6 +139,13 @@ pub State is saved_state.Stored {
 
     kept_choice = tx.keeps_rule("a vendor chooses among their own entries", choice_exists)
     proved require kept_choice
+
+    scored_once = final_scores.all_changes(before.final_scores, ((id, _), was, _) => {
+      was is none and before.is_in_phase(id, :closed)
+    })
+
+    kept_final = tx.keeps_rule("a final score is saved once, after closing", scored_once)
+    proved require kept_final
   }
 }
 

@@ -1,8 +1,6 @@
 // These tests break each rule in `State.rules` on purpose. The routes never do, so nothing else
 // would notice if a rule were weakened or removed.
 
-import ./scoring
-
 // Returns whether the rules let this user make the edit. Olga is the organizer.
 fn is_allowed(before: State, user_id: Str, make_edit: fn(edit State)) -> Bool {
   role = if user_id == "olga" { organizer_role } else { 0 }
@@ -69,7 +67,7 @@ fn set_standing(edit state: State, take standing: ladder.Standing?) {
   state.vendors.put(("c", "ann"), Vendor { name: "ann", standing })
 }
 
-fn standing_at(score: scoring.Score) -> ladder.Standing { ladder.climb(none, 1, score, 0.01) }
+fn standing_at(score: Score) -> ladder.Standing { ladder.climb(none, 1, score, 0.01) }
 
 test "a vendor acts only for themselves, and only while the contest is open" {
   (user, phase) = (each("ann", "bo", "olga"), each(Phase.all))
@@ -109,4 +107,15 @@ test "a vendor chooses among their own entries" {
   chosen = each(1, 2)
   ann = Vendor { name: "ann", chosen }
   expect is_allowed(before, "ann", state => state.vendors.put(("c", "ann"), ann)) == (chosen == 1)
+}
+
+test "a final score is saved once, after closing" {
+  phase = each(Phase.all)
+  var before = state_in(phase)
+  expect is_allowed(before, "", state => state.final_scores.put(("c", "ann"), 0.5))
+    == (phase == :closed)
+
+  before.final_scores.put(("c", "ann"), 0.5)
+  expect not is_allowed(before, "olga", state => state.final_scores.put(("c", "ann"), 0.6))
+  expect not is_allowed(before, "olga", state => state.final_scores.remove(("c", "ann")))
 }
