@@ -1,7 +1,10 @@
 // These tests run the real server on a simulated network, disk and clock.
 import json
 import tasks
+import server/access_test { Customer }
+import server/request_search
 import server/scenarios { Reply, TestClient, anonymous, as_user, becomes_true, kill, start }
+import server/two_worlds
 
 with scenarios
 
@@ -321,4 +324,191 @@ test "a contest closes only once it's open, even if nobody has entered" {
     expect olga.post("{contest}/close", "").status() == 202
     expect final_places(contest) == ""
   })
+}
+
+// These differ from `answers` in the private items' boxes, labels and number, and in which bins are
+// empty.
+fn other_private_answers() -> Text {
+  answers
+    .replace("bin-1,tea,0,0,10,10", "bin-3,milk,5,5,9,9")
+    .replace("bin-3,tea,0,0,10,10", "bin-3,milk,0,0,10,10\nbin-3,milk,50,0,60,10")
+}
+
+// Runs a contest in which Ann enters, up to just before closing, and returns the replies.
+fn play(olga: TestClient, ann: TestClient, contest: Str) -> List<Reply> {
+  [
+    admit(olga, contest, "ann"),
+    olga.post("{contest}/open", ""),
+    enter(ann, contest, finding(1, 0)),
+    enter(ann, contest, finding(1, 2)),
+    enter(ann, contest, finding(3, 1)),
+    choose(ann, contest, 2),
+  ]
+}
+
+test "before closing, not even the organizer is shown anything that depends on the private answers" {
+  with_server(() => {
+    (olga, ann) = (log_in("olga"), sign_up("ann"))
+    var shown = List<List<Text>>(), rankings = List<Text>()
+    for file in [Text(answers), other_private_answers()] {
+      contest = draft_contest(olga)
+      var replies = [olga.put("{contest}/answers", file, :text)] + play(olga, ann, contest)
+      for path in ["", "/vendors", "/entries", "/leaderboard", "/ranking"] {
+        replies.push(olga.get("{contest}{path}"))
+      }
+
+      id = contest.trim_prefix("/contests/")
+      shown.push(replies.map(reply => "{reply.status()} {reply.body.replace(id, "ID")}"))
+      expect olga.post("{contest}/close", "").status() == 202
+      rankings.push(final_places(contest))
+    }
+
+    expect shown[0] == shown[1]
+    expect rankings == ["1 ann 1.000000", "1 ann 0.000000"]
+  })
+}
+
+// Ann and a guest try every route, including any that's added later, and have to be sent the same
+// bytes in both worlds. The library insists that the owner can tell the worlds apart, so in one of
+// them Olga also admits Bo, which only she can see.
+test "before closing, no route shows a vendor anything that depends on the private answers" {
+  two_worlds.run(with_server, worlds => {
+    (olga, ann, _) = (log_in("olga"), sign_up("ann"), sign_up("bo"))
+    contest = draft_contest(olga)
+    _ = worlds.secretly_either(
+      owner: olga,
+      outsiders: [ann, anonymous()],
+      () => {
+        expect admit(olga, contest, "bo").status() == 201
+        olga.put("{contest}/answers", answers, :text)
+      },
+      () => olga.put("{contest}/answers", other_private_answers(), :text),
+    )
+
+    expect play(olga, ann, contest).all(reply => reply.status() < 300)
+  })
+}
+
+test "an entry scores the same with its lines in any order" {
+  with_server(() => {
+    (olga, ann, bo) = (log_in("olga"), sign_up("ann"), sign_up("bo"))
+    contest = open_contest(olga, ["ann", "bo"], `,"step":0.001`)
+
+    // On each side, a hit ties with a false alarm and with its own duplicate.
+    lines: List<Text> = [
+      "bin-2,milk,0,0,10,10,0.5",
+      "bin-2,milk,1,0,10,10,0.5",
+      "bin-2,tea,0,0,10,10,0.5",
+      "bin-1,tea,0,0,10,10,0.5",
+      "bin-1,tea,0,0,10,10,0.5",
+      "bin-3,milk,0,0,10,10,0.5",
+    ]
+
+    _ = enter(ann, contest, finding(0, 0) + lines.join("\n"))
+    _ = enter(bo, contest, finding(0, 0) + lines.reversed().join("\n"))
+    expect places_in(anonymous().get("{contest}/leaderboard")) == "1 ann 0.083000, 1 bo 0.083000"
+    expect olga.post("{contest}/close", "").status() == 202
+    expect final_places(contest) == "1 ann 0.166667, 1 bo 0.166667"
+  })
+}
+
+test "an entry or a choice that races with closing counts if, and only if, it was accepted" {
+  with_server(() => {
+    (olga, ann, bo) = (log_in("olga"), sign_up("ann"), sign_up("bo"))
+    contest = open_contest(olga, ["ann", "bo"])
+    for file in [finding(1, 0), finding(0, 1)] { _ = enter(bo, contest, file) }
+
+    statuses = simulate(only: [], () => tasks.map_index(3, i => match i {
+      0 => olga.post("{contest}/close", "").status()
+      1 => enter(ann, contest, finding(1, 2)).status()
+      else => choose(bo, contest, 2).status()
+    }))
+
+    expect statuses[0] == 202 and statuses[1] is 201 | 409 and statuses[2] is 204 | 409
+    bos_score = if statuses[2] == 204 { "0.500000" } else { "0.000000" }
+    expect final_places(contest)
+      == if statuses[1] == 201 { "1 ann 1.000000, 2 bo {bos_score}" } else { "1 bo {bos_score}" }
+  })
+}
+
+// These two run many times, each with another fault: a crash, a power loss, a full disk or a failed
+// sync.
+test "whatever fails, an accepted entry is kept, and a retry doesn't enter it twice" {
+  with_server(() => {
+    (olga, ann) = (log_in("olga"), sign_up("ann"))
+    contest = open_contest(olga, ["ann"])
+    clients = ["a", "b"].map(key => ann.with_header("idempotency-key", key))
+    replies = simulate(() => tasks.map_index(2, i => enter(clients[i], contest, finding(i, i))))
+
+    accepted = replies.count(reply => reply.end is :status(201))
+    expect ann.get("{contest}/entries").int_at("entries.size") >= accepted
+    for i, reply in replies {
+      retry = enter(clients[i], contest, finding(i, i))
+      expect retry.status() == 201
+      if reply.end is :status(201) { expect retry.body == reply.body }
+    }
+
+    expect ann.get("{contest}/entries").int_at("entries.size") == 2
+    expect olga.post("{contest}/close", "").status() == 202
+    expect final_places(contest) == "1 ann 0.500000"
+  })
+}
+
+test "whatever fails at closing, the ranking is shown whole or not at all" {
+  with_server(() => {
+    (olga, ann, bo) = (log_in("olga"), sign_up("ann"), sign_up("bo"))
+    contest = open_contest(olga, ["ann", "bo"])
+    _ = enter(ann, contest, finding(2, 1))
+    _ = enter(bo, contest, finding(1, 2))
+    closer = olga.with_header("idempotency-key", "k")
+    expected = "1 bo 1.000000, 2 ann 0.500000"
+
+    simulate(() => {
+      _ = closer.post("{contest}/close", "")
+      for _ in 0..3 {
+        ranking = anonymous().get("{contest}/ranking")
+        if ranking.end is :status(200) { expect places_in(ranking) == expected }
+      }
+    })
+
+    expect closer.post("{contest}/close", "").status() == 202
+    expect final_places(contest) == expected
+  })
+}
+
+// Each vendor has a contest of their own, which no other vendor has been admitted to.
+fn set_up_vendor(name: Str) -> Customer {
+  (olga, vendor) = (log_in("olga"), sign_up(name))
+  (finished, running) = (open_contest(olga, [name]), open_contest(olga, [name]))
+  for contest in [finished, running] {
+    expect enter(vendor, contest, finding(1, 1)).status() == 201
+    expect choose(vendor, contest, 1).status() == 204
+  }
+
+  expect olga.post("{finished}/close", "").status() == 202
+  _ = final_places(finished)
+  spare = log_in(name)
+  Customer {
+    people: [vendor],
+    staff: [olga],
+    staff_only: [
+      "POST /contests", "/contests/:id/answers", "/contests/:id/open", "/contests/:id/close",
+      "/contests/:id/vendors",
+    ],
+    leavers: [(spare, spare.new_request("POST", "/logout", ""))],
+  }
+}
+
+test "each route keeps vendors apart, but for what's public" {
+  set_time_limit(5m)
+  access_test.run(with_server, set_up_vendor, [
+    :shared("GET /contests"),
+    :shared("GET /contests/:id"),
+    :shared("GET /contests/:id/leaderboard"),
+    :shared("GET /contests/:id/ranking"),
+  ])
+}
+
+test "no sequence of requests breaks a rule" (seed: request_search.Seed) {
+  request_search.run(with_server, seed, set_up_vendor)
 }
