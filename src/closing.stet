@@ -28,8 +28,8 @@ Finalists is jobs.Queue {
 const queue_options = jobs.Options {
   give_up: :not_ever,
   max_concurrent: 2,
-  try_timeout: 5m,
-  limits: tasks.Limits { cpu: :total(60s) },
+  try_timeout: 10m,
+  limits: tasks.Limits { cpu: :total(5m) },
 }
 
 pub fn add_routes(edit router: http.Router<Text>) {

@@ -8,7 +8,7 @@ import ./catalog { Catalog, number_of }
 import ./matching { Answers, Confidence, Item, Prediction, SceneNumber }
 
 // The limits for a route that takes one of these files.
-pub const route_options = http.Options { max_body: 64 << 20, cpu: 10s, time_limit: 5m }
+pub const route_options = http.Options { max_body: 64 << 20, cpu: 60s, time_limit: 5m }
 
 const max_lines = 500_000
 const max_columns = 50

@@ -15,9 +15,19 @@ data Terms is Json {
   labels: List<Text>,
 }
 
-data Contest is Json { id: Text, phase: Text }
+data Contest is Json { id: Text }
+data Admission is Json { name: Text }
+data Receipt is Json { public_score: F64 }
+data Place is Json { vendor: Text, score: F64 }
+data Ranking is Json { places: List<Place> }
 
 const password = "a long password"
+
+// The largest contest that the limits allow. Its boxes are packed into as few scenes as they can
+// be, all alike and overlapping, which is the most work for matching.
+const name_count = 20_000
+const full_scenes = 500
+const boxes_per_scene = 1_000
 
 // Starts the server, and waits until it says that it's ready.
 fn start() -> exec.Child {
@@ -37,13 +47,85 @@ fn start() -> exec.Child {
   server
 }
 
+fn sign_in(url: Url, path: Url, name: Str) -> web.Client {
+  var client = web.Client { site: web.site(url), timeout: 5m }
+  token = client.post_json<Session>(path, json.encode(Login { name, password })).token
+  client.auth = web.bearer_from_secret(copy token, url)
+  client
+}
+
+// Scenes have the longest names allowed, which brings a file close to its limit in bytes.
+fn name(number: Int) -> Text { "{number}".pad_start(100, 'x') }
+
+// The answers, with confidences. An entry gets the label wrong in each scene from `right_scenes`
+// on, and is less confident there.
+fn boxes(right_scenes: Int) -> Text {
+  var file = "scene,label,left,top,right,bottom,confidence\n"
+  for number in 0..full_scenes {
+    scene = name(number)
+    (label, confidence) = if number < right_scenes { ("tea", 9) } else { ("jam", 1) }
+    for at in 0..boxes_per_scene {
+      file.add("{scene},{label},{at},0,{at + 9_000},90,0.{confidence}{at}\n")
+    }
+  }
+
+  file
+}
+
+fn upload(method: Str, file: Str) -> web.Request {
+  web.Request { method, body: :bytes("text/csv", file.bytes) }
+}
+
+fn set_up(olga: web.Client) -> Text {
+  terms = Terms {
+    title: "Bins",
+    public_scenes: List.filled_by(100, number => name(number)),
+    private_scenes: List.filled_by(name_count - 100, number => name(number + 100)),
+    labels: List.filled_by(name_count - 2, number => name(number)) + ["tea", "jam"],
+  }
+
+  id = olga.post_json<Contest>("/contests", json.encode(terms)).id
+  _ = olga.request("/contests/{id}/answers", upload("PUT", boxes(full_scenes)))
+  _ = olga.post_json<Admission>("/contests/{id}/vendors", json.encode(Admission { name: "ann" }))
+  _ = olga.post("/contests/{id}/open", :empty)
+  id
+}
+
+fn wait_for_ranking(client: web.Client, id: Str) -> Ranking {
+  for _ in 0..600 {
+    if client.send("/contests/{id}/ranking", web.Request {}).status() != some(409) {
+      return client.get_json<Ranking>("/contests/{id}/ranking")
+    }
+
+    _ = Timer.sleep(200ms)
+  }
+
+  panic("the ranking never came")
+}
+
 fn main() {
   url = settings.url("URL") else panic("URL isn't set")
-  var api = web.Client { site: web.site(url) }, server = start()
-  token = api.post_json<Session>("/login", json.encode(Login { name: "olga", password })).token
-  api.auth = web.bearer_from_secret(copy token, url)
-  terms = Terms { title: "Bins", public_scenes: ["a"], private_scenes: ["b"], labels: ["milk"] }
-  contest = api.post_json<Contest>("/contests", json.encode(terms))
-  if contest.phase != "draft" { panic("a new contest isn't a draft") }
+  var server = start()
+  (olga, ann) = (sign_in(url, "/login", "olga"), sign_in(url, "/join", "ann"))
+  id = set_up(olga)
+
+  // This finds all of the 100 public scenes' items, and those of 100 of the 400 private ones.
+  entry = boxes(200)
+  receipt = ann.request("/contests/{id}/entries", upload("POST", entry)).parse_json<Receipt>()
+  if receipt.public_score != 1.0 { panic("the public score is wrong") }
+
+  one_more = entry + "{name(full_scenes)},tea,0,0,1,1,1\n"
+  if ann.send("/contests/{id}/entries", upload("POST", one_more)).status() != some(400) {
+    panic("an entry with too many boxes wasn't refused")
+  }
+
+  // It's killed while it's scoring, so the answers, the entry and the job all come from the disk.
+  _ = olga.post("/contests/{id}/close", :empty)
+  _ = exec.stop(server, :kill, 0s)
+  server = start()
+  if wait_for_ranking(ann, id).places != [Place { vendor: "ann", score: 0.25 }] {
+    panic("the ranking is wrong")
+  }
+
   if exec.stop(server, :term, 10s) is not :exited(0) { panic("the server didn't stop cleanly") }
 }
