@@ -3,7 +3,7 @@ import json
 import tasks
 import server/access_test { Customer }
 import server/request_search
-import server/scenarios { Reply, TestClient, anonymous, as_user, becomes_true, kill, start }
+import server/scenarios { Reply, TestClient, anonymous, as_user, becomes_true, kill, start, wait }
 import server/two_worlds
 
 with scenarios
@@ -323,6 +323,27 @@ test "a contest closes only once it's open, even if nobody has entered" {
     contest = open_contest(olga, [])
     expect olga.post("{contest}/close", "").status() == 202
     expect final_places(contest) == ""
+  })
+}
+
+test "a contest can have 1,000 vendors, and ranks them all" {
+  set_time_limit(5m)
+  with_server(() => {
+    olga = log_in("olga")
+    contest = open_contest(olga, [])
+    for number in 1..=1_000 {
+      vendor = sign_up("vendor{number}")
+      expect admit(olga, contest, "vendor{number}").status() == 201
+      expect enter(vendor, contest, finding(1, number % 3)).status() == 201
+      wait(6s)  // One address can sign up only 600 times an hour.
+    }
+
+    _ = sign_up("late")
+    expect admit(olga, contest, "late").text_at("error") == "too_many_vendors"
+    expect olga.post("{contest}/close", "").status() == 202
+    expect becomes_true(1h, () => anonymous().get("{contest}/ranking").status() == 200)
+    ranking = anonymous().get("{contest}/ranking")
+    expect [332, 333, 999].map(at => ranking.int_at("places.{at}.rank")) == [1, 334, 668]
   })
 }
 
