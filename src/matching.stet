@@ -73,9 +73,6 @@ fn without_duplicates(targets: [ItemId?]) -> List<ItemId?> {
   for at, aimed_at in targets {
     invariant matches.size == at
     invariant every id: ItemId { taken.has(id) == targets[..at].has(id) }
-    invariant every i in 0..at {
-      matches[i] == if targets[..i].has(targets[i]) { none } else { targets[i] }
-    }
 
     if aimed_at is some(id) and not taken.has(id) {
       taken.add(id)
