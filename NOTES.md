@@ -24,3 +24,27 @@ SPEC.md is a short brief, so these were decided here. The owner may want another
 6. The terms and the answers don't change once a contest opens, and no entry, choice or score
    changes once it closes.
 7. Nobody else can see my entries, send one in my name or choose for me.
+
+## Other rules
+- Coordinates are rounded to a hundredth of a pixel, and confidences to nine places. A box that then
+  has no width or no height is refused.
+- One bad line refuses a whole file, with its line number. A refused entry uses none of the 100.
+- A file's columns may come in any order, and others are ignored, up to 50 in all. Blank lines and
+  spaces around a cell are ignored too.
+- A scene's or a label's name has 1 to 100 bytes, with no space at either end, and its case matters.
+- A scene with no lines in the answers is an empty bin. The public and the private scenes each need
+  at least one item, and the same item can't be listed twice.
+- An entry may leave scenes out, or have no boxes at all.
+- If a prediction overlaps two items equally, it's aimed at the one whose (left, top, right, bottom)
+  is least.
+- As always in average precision, a false alarm costs nothing if it's less confident than every
+  prediction that found an item.
+- Equal scores share a rank, and are listed by name. A vendor who never entered isn't listed.
+- A vendor may change their choice until closing. Once they've chosen, a better entry doesn't
+  replace it.
+- An entry counts only if it's saved before closing, and not if it was still being uploaded or
+  scored.
+- An organizer can't be a vendor. A vendor can be admitted to a draft or to an open contest.
+- A draft's terms are public too. They can't be edited, and a contest or an account can't be
+  deleted.
+- No route ever returns the answers, or an entry's boxes, even after closing.

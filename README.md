@@ -1,3 +1,106 @@
 # Hidden Test Set Challenge
 
-An HTTP service that scores vendors' grocery detection results against secret answers.
+An HTTP service that scores vendors' grocery detection results against secret answers. While a
+contest is open, a public leaderboard scores entries on a few scenes, and moves only on a clear
+improvement. At closing, each vendor's chosen entry is ranked on the remaining scenes.
+
+## Running it
+
+    stet build
+    ORGANIZER_NAME=olga ORGANIZER_PASSWORD='a long password' tmp/main
+
+The first start makes that account the organizer. HOST and PORT say where to listen (127.0.0.1 and
+8080), and DATA is the data folder (data/). That folder holds the answers unencrypted.
+
+Here's a whole contest, with curl and Python:
+
+```sh
+url=http://127.0.0.1:8080
+field() { python3 -c "import json, sys; print(json.load(sys.stdin)['$1'])"; }
+token() { curl -s $url/$1 --json "{\"name\":\"$2\",\"password\":\"a long password\"}" | field token; }
+olga="Authorization: Bearer $(token login olga)"
+ann="Authorization: Bearer $(token join ann)"
+
+contest=$url/contests/$(curl -s $url/contests -H "$olga" --json '{"title":"Bin picking",
+  "public_scenes":["bin-1"],"private_scenes":["bin-2"],"labels":["milk","tea"]}' | field id)
+curl -X PUT $contest/answers -H "$olga" --data-binary 'scene,label,left,top,right,bottom
+bin-1,milk,10,10,50,90
+bin-2,milk,10,10,50,90
+bin-2,tea,60,10,90,40'
+curl $contest/vendors -H "$olga" --json '{"name":"ann"}'
+curl -X POST $contest/open -H "$olga"
+
+curl $contest/entries -H "$ann" --data-binary 'scene,label,left,top,right,bottom,confidence
+bin-1,milk,12,10,50,88,0.9
+bin-2,tea,60,12,91,40,0.8'
+curl $contest/leaderboard    # {"places":[{"rank":1,"vendor":"ann","score":1.000000}]}
+curl -X PUT $contest/choice -H "$ann" --json '{"entry":1}'
+
+curl -X POST $contest/close -H "$olga"
+sleep 1
+curl $contest/ranking        # {"places":[{"rank":1,"vendor":"ann","score":0.500000}]}
+```
+
+## Routes
+A contest's phase goes from `draft` to `open` to `closed`.
+
+| Route | Who | What it does |
+|-|-|-|
+| `POST /join`, `POST /login` | anyone | Take `name` and `password`, and return a bearer `token`. `POST /logout` ends it |
+| `POST /contests` | organizer | Takes `title`, `public_scenes`, `private_scenes` and `labels`, and optionally `min_overlap` (0.01 to 1, default 0.5) and `step` (0.001 to 1, default 0.01) |
+| `PUT /contests/:id/answers` | organizer | Sets or replaces a draft's answers, as CSV |
+| `POST /contests/:id/vendors` | organizer | Admits the account with this `name`. `GET` lists the vendors |
+| `POST /contests/:id/open` | organizer | Fixes the answers, and starts taking entries |
+| `POST /contests/:id/close` | organizer | Stops entries and choices, and starts the final scoring |
+| `POST /contests/:id/entries` | vendor | Takes an entry as CSV, and returns its `number`, `moved_public_score` and `public_score` |
+| `GET /contests/:id/entries` | vendor | Their own `entries`, `public_score` and `entry_to_rank` |
+| `PUT /contests/:id/choice` | vendor | Chooses the `entry` to be ranked, by its number |
+| `GET /contests` | anyone | Lists the contests. For the next page, pass the reply's `next` as `?from=` |
+| `GET /contests/:id` | anyone | The terms, scenes and labels, but not which scenes are public |
+| `GET /contests/:id/leaderboard` | anyone | The public scores |
+| `GET /contests/:id/ranking` | anyone | The final ranking. It's 409 `wrong_phase` before closing, and 409 `scoring` until it's complete |
+
+An error is JSON, with `error` and `message`. To retry a write safely, send an `idempotency-key`
+header. `GET /healthz` says that the server is up.
+
+A CSV file's first line names its columns, as above. Boxes are in pixels, from -100,000 to 100,000,
+and confidences are from 0 to 1. A file can have 64 MiB and 500,000 boxes, with 1,000 in a scene. A
+contest can have 20,000 scenes, 20,000 labels and 1,000 vendors, and a vendor 100 entries in it.
+
+## Scoring
+1. Each prediction is aimed at the item of the same scene and label that it overlaps most, by
+   intersection over union, as long as that's at least `min_overlap`.
+2. The most confident prediction that's aimed at an item finds it. Every other is a false alarm.
+3. The score is the interpolated average precision over all labels together, to six places. At each
+   level of confidence, precision is the share of predictions at or above it that found an item.
+   Each item earns the best precision among the levels at which it's found, or 0 if it never is.
+4. An entry takes over a vendor's public score if it's their first, or if it beats the entry that
+   holds it by at least `step`. The public score is shown rounded down to a multiple of `step`.
+
+## What's proved, and what's tested
+Proved:
+- No item is credited to two predictions, and a repeated box is a false alarm. An item that a
+  prediction is aimed at is always credited. Whether a prediction's label and overlap fit an item
+  is only tested.
+- Reordering an entry's predictions never changes its score, and predictions for the private scenes
+  never change a score on the public ones, or the other way round. Reading the predictions from CSV,
+  and splitting the answers into public and private, are only tested.
+- The function that reads the stored private answers gives nothing before closing, and only the
+  final scoring calls it. The compiler keeps other modules from their table.
+- Given an entry's score, the public score moves exactly as step 4 says. No route moves it on a
+  smaller gain, or lowers it. That the route passes in the right score is only tested.
+- No route or job changes a contest's terms, reopens it, changes its answers after it opens, or
+  changes an entry or a final score that's been saved.
+- A vendor's entries, choice and public score change only by their own request, and only while the
+  contest is open. They can choose only among their own entries. This trusts sign-in.
+
+Checked on every write: only an organizer sets up or runs a contest, or admits a vendor.
+
+Only tested:
+- The arithmetic of overlap and average precision, and that the most confident prediction comes
+  first, against plain models.
+- That replies before closing are the same under different private answers, and that no vendor sees
+  another's entries.
+- That the chosen entry is the one that's ranked, and the order of the places.
+- That entries and the ranking survive crashes, a failing disk and races with closing.
+- The largest contest, on the built server.
