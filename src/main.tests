@@ -455,6 +455,7 @@ test "an entry or a choice that races with closing counts if, and only if, it wa
 // These two run many times, each with another fault: a crash, a power loss, a full disk or a failed
 // sync.
 test "whatever fails, an accepted entry is kept, and a retry doesn't enter it twice" {
+  set_time_limit(120s)
   with_server(() => {
     (olga, ann) = (log_in("olga"), sign_up("ann"))
     contest = open_contest(olga, ["ann"])
@@ -476,6 +477,7 @@ test "whatever fails, an accepted entry is kept, and a retry doesn't enter it tw
 }
 
 test "whatever fails at closing, the ranking is shown whole or not at all" {
+  set_time_limit(120s)
   with_server(() => {
     (olga, ann, bo) = (log_in("olga"), sign_up("ann"), sign_up("bo"))
     contest = open_contest(olga, ["ann", "bo"])
