@@ -179,14 +179,26 @@ test "a vendor's public score moves only on a clear gain" {
   })
 }
 
-test "a contest's own overlap decides what's a match" {
+test "a contest's own overlap decides what's a match, before and after closing" {
   with_server(() => {
     (olga, ann) = (log_in("olga"), sign_up("ann"))
-    loose = finding(0, 0) + "bin-2,milk,0,0,6,10,1"
-    (usual, strict) =
-      (open_contest(olga, ["ann"]), open_contest(olga, ["ann"], `,"min_overlap":0.75`))
-    expect enter(ann, usual, loose).json_at("public_score") == "0.250000"
-    expect enter(ann, strict, loose).json_at("public_score") == "0.000000"
+
+    // One box overlaps its item by 0.6 and the other by 0.3, on each side.
+    loose = finding(0, 0)
+      + "bin-2,milk,0,0,6,10,1\nbin-2,milk,10,0,20,3,0.9\n"
+      + "bin-1,tea,0,0,6,10,1\nbin-3,tea,0,0,10,3,0.9\n"
+    cases = [
+      ("", "0.250000", "0.500000"),
+      (`,"min_overlap":0.75`, "0.000000", "0.000000"),
+      (`,"min_overlap":0.3`, "0.500000", "1.000000"),
+    ]
+
+    contests = cases.map(((setting, _, _)) => open_contest(olga, ["ann"], setting))
+    for at, (_, public, private) in cases {
+      expect enter(ann, contests[at], loose).json_at("public_score") == public
+      expect olga.post("{contests[at]}/close", "").status() == 202
+      expect final_places(contests[at]) == "1 ann {private}"
+    }
   })
 }
 

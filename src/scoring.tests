@@ -39,13 +39,12 @@ test "a hit and a false alarm of equal confidence count together" {
 
 // The generated cases are crowded, so that boxes overlap and confidences tie.
 type Few = Int where 0 <= it <= 3
-data Spot { scene: Bool, label: Bool, left: Few, extra_width: Few }
+type Side = Int where 2 <= it <= 5
+data Spot { scene: Bool, label: Bool, left: Few, top: Few, width: Side, height: Side }
 data Guess { spot: Spot, confidence: Few }
 
-fn Spot.right(self) -> Int { @left + @extra_width + 2 }
-
 fn Spot.item(self) -> Item {
-  box = Rect { left: @left, top: 0, right: @right(), bottom: 1 }
+  box = Rect { left: @left, top: @top, right: @left + @width, bottom: @top + @height }
   Item { label: if @label { 1 } else { 0 }, box }
 }
 
@@ -71,53 +70,84 @@ fn entry_of(guesses: [Guess]) -> List<Prediction> {
 }
 
 // A plain model, in floats, which shares no code with the scorer and sorts nothing.
-fn model_target(truth: [Spot], guess: Spot) -> Size? {
+fn Spot.covers(self, x: Int, y: Int) -> Bool { 0 <= x - @left < @width and 0 <= y - @top < @height }
+
+fn model_overlap(a: Spot, b: Spot) -> F64 {
+  var both = 0
+  for x in a.left..a.left + a.width {
+    for y in a.top..a.top + a.height {
+      if b.covers(x, y) { both += 1 }
+    }
+  }
+
+  F64(both) / F64(a.width * a.height + b.width * b.height - both)
+}
+
+fn model_target(truth: [Spot], guess: Spot, least: MinOverlap) -> Size? {
   var best: Size? = none, best_overlap = 0.0
   for at, item in truth {
     if item.scene != guess.scene or item.label != guess.label { continue }
-    both = min(item.right(), guess.right()) - max(item.left, guess.left)
-    either = max(item.right(), guess.right()) - min(item.left, guess.left)
-    ratio = F64(both) / F64(either)
-    if ratio >= 0.5 and ratio > best_overlap { (best, best_overlap) = (at, ratio) }
+    ratio = model_overlap(item, guess)
+    if ratio >= F64(least.units) / 100.0 and ratio > best_overlap {
+      (best, best_overlap) = (at, ratio)
+    }
   }
 
   best
 }
 
-fn model_score(truth: [Spot], guesses: [Guess]) -> F64 {
-  var total = 0.0
-  for item in 0..truth.size {
-    var best_precision = 0.0
-    for threshold in 0..=3 {
-      kept = guesses.filter(guess => guess.confidence >= threshold)
-      found = Set.of(kept.filter_map(guess => model_target(truth, guess.spot)))
-      if found.has(item) {
-        best_precision = max(best_precision, F64(found.size) / F64(kept.size))
-      }
+fn model_score(truth: [Spot], guesses: [Guess], least: MinOverlap) -> F64 {
+  var best_precisions = List.filled(truth.size, 0.0)
+  for threshold in 0..=3 {
+    kept = guesses.filter(guess => guess.confidence >= threshold)
+    found = Set.of(kept.filter_map(guess => model_target(truth, guess.spot, least)))
+    for item in found {
+      best_precisions[item] = max(best_precisions[item], F64(found.size) / F64(kept.size))
     }
-
-    total += best_precision
   }
 
-  total / F64(truth.size)
+  best_precisions.sum() / F64(truth.size)
 }
 
-test "the score is the plain model's" (first: Spot, rest: List<Spot>, guesses: List<Guess>) {
-  truth = [first] + rest
-  millionths = F64(score(answers_of(truth), entry_of(guesses), 0.5).units)
-  expect (millionths - model_score(truth, guesses) * 1e6).abs() <= 0.50001  // It's rounded.
+fn agrees_with_model(truth: [Spot], guesses: [Guess], least: MinOverlap) -> Bool {
+  millionths = F64(score(answers_of(truth), entry_of(guesses), least).units)
+  (millionths - model_score(truth, guesses, least) * 1e6).abs() <= 0.50001  // It's rounded.
+}
+
+test "the score is the plain model's" (
+  first: Spot,
+  rest: List<Spot>,
+  guesses: List<Guess>,
+  least: MinOverlap,
+) {
+  expect agrees_with_model([first] + rest, guesses, least)
+  expect agrees_with_model([first] + rest, guesses, 0.5)
+}
+
+// Drawn boxes seldom land just on a threshold, so this tries every one.
+test "the score is the plain model's at every overlap that a contest can have" {
+  item = Spot { scene: false, label: false, left: 1, top: 1, width: 4, height: 5 }
+  truth = [item, Spot { ..item, left: 3, top: 0 }]
+  for hundredths in 1..=100 {
+    for width in 2..=5 {
+      guesses =
+        List.filled_by(4, top => Guess { spot: Spot { ..item, top, width }, confidence: top })
+      expect agrees_with_model(truth, guesses, MinOverlap.units(hundredths))
+    }
+  }
 }
 
 test "shuffling an entry leaves its score alone" (
   first: Spot,
   rest: List<Spot>,
   guesses: List<Guess>,
+  least: MinOverlap,
   seed: u64,
 ) {
   (answers, entry) = (answers_of([first] + rest), entry_of(guesses))
   var shuffled = copy entry, rng = random.new(seed)
   rng.shuffle(edit shuffled)
-  expect score(answers, shuffled, 0.5) == score(answers, entry, 0.5)
+  expect score(answers, shuffled, least) == score(answers, entry, least)
 }
 
 test "repeating a prediction never raises the score" (
@@ -125,8 +155,9 @@ test "repeating a prediction never raises the score" (
   rest: List<Spot>,
   repeated: Guess,
   guesses: List<Guess>,
+  least: MinOverlap,
 ) {
   answers = answers_of([first] + rest)
-  once = score(answers, entry_of(guesses + [repeated]), 0.5)
-  expect score(answers, entry_of(guesses + [repeated, repeated]), 0.5) <= once
+  once = score(answers, entry_of(guesses + [repeated]), least)
+  expect score(answers, entry_of(guesses + [repeated, repeated]), least) <= once
 }
