@@ -57,7 +57,7 @@ fn closest_item(items: [Item], prediction: Prediction, least: MinOverlap) -> Siz
 }
 
 // The item that a prediction is aimed at, which doesn't depend on any other prediction.
-fn target(answers: Answers, prediction: Prediction, least: MinOverlap) -> ItemId? {
+pub fn target(answers: Answers, prediction: Prediction, least: MinOverlap) -> ItemId? {
   items = try answers.scenes.get(prediction.scene)
   (prediction.scene, try closest_item(items, prediction, least))
 }
@@ -88,6 +88,7 @@ fn without_duplicates(targets: [ItemId?]) -> List<ItemId?> {
 // Returns the item that each prediction found, or none for a false alarm. The most confident
 // predictions have to come first, since an item goes to the first that's aimed at it.
 pub fn match_items(answers: Answers, ranked: [Prediction], least: MinOverlap) -> List<ItemId?> {
+  proved require is_ranked(ranked)
   claim result.size == ranked.size
 
   // No item is credited twice.
@@ -117,9 +118,31 @@ pub fn match_items(answers: Answers, ranked: [Prediction], least: MinOverlap) ->
     if target(answers, ranked[i], least) is some(id) { result[..i + 1].has(id) }
   }
 
+  // A prediction is credited with no item but the one that it's aimed at.
+  claim every i in 0..ranked.size {
+    result[i] is none or result[i] == target(answers, ranked[i], least)
+  }
+
+  // The one that gets an item is at least as confident as any other that's aimed at it.
+  claim every winner in 0..ranked.size {
+    every rival in 0..ranked.size {
+      if result[winner] is not none and result[winner] == target(answers, ranked[rival], least) {
+        ranked[winner].confidence >= ranked[rival].confidence
+      }
+    }
+  }
+
   without_duplicates(ranked.map(prediction => target(answers, prediction, least)))
 }
 
 spec fn is_repeat(a: Prediction, b: Prediction) -> Bool {
   a.scene == b.scene and a.label == b.label and a.box == b.box
+}
+
+pub spec fn is_ranked(predictions: [Prediction]) -> Bool {
+  every later in 0..predictions.size {
+    every earlier in 0..later {
+      predictions[earlier].confidence >= predictions[later].confidence
+    }
+  }
 }

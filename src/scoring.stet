@@ -1,6 +1,6 @@
 // Scores predictions by average precision: the area under the curve of precision against recall.
 import ./boxes { MinOverlap }
-import ./matching { Answers, ItemId, Prediction, match_items }
+import ./matching { Answers, ItemId, Prediction, is_ranked, match_items }
 
 pub type Millionths = Decimal(6)
 pub type Score = Millionths where 0 <= it <= 1
@@ -8,12 +8,16 @@ pub type Score = Millionths where 0 <= it <= 1
 // Precision is worked out to twelve places, six more than a score keeps.
 const full_precision = 1_000_000_000_000
 
-// A level of confidence: how many predictions are at least that confident, and how many of them
-// found an item.
-data Level { predicted: Size, found: Size }
-
 // Predictions for scenes that these answers don't cover are left out.
 pub fn score(answers: Answers, predictions: [Prediction], least: MinOverlap) -> Score {
+  // The score is the mean of what the items earn, to the nearest millionth.
+  spec in_order = rank(answers, predictions)
+  claim is_rounded_mean(
+    result,
+    total_earned(in_order, match_items(answers, in_order, least)),
+    answers.item_count(),
+  )
+
   score_ranked(answers, rank(answers, predictions), least)
 }
 
@@ -42,38 +46,110 @@ pub proof fn other_scenes_are_ignored(
 
 // Puts the most confident first. It sorts by every field, so nothing is left of the entry's order.
 fn rank(answers: Answers, predictions: [Prediction]) -> List<Prediction> {
+  claim is_ranked(result)
+
+  // No prediction for these scenes is dropped, not even a duplicate.
+  claim is_permutation(result, predictions.filter(line => answers.scenes.has(line.scene)))
+
   predictions.filter(line => answers.scenes.has(line.scene)).sorted().reversed()
 }
 
 fn score_ranked(answers: Answers, ranked: [Prediction], least: MinOverlap) -> Score {
-  average_precision(levels(ranked, match_items(answers, ranked, least)), answers.item_count())
+  proved require is_ranked(ranked)
+
+  mean(sum_of_precisions(ranked, match_items(answers, ranked, least)), answers.item_count())
 }
 
-// Predictions of equal confidence make one level, so their order among themselves doesn't count.
-fn levels(ranked: [Prediction], matches: [ItemId?]) -> List<Level> {
-  var all = List<Level>(), found: Size = 0
-  for at, prediction in ranked {
-    if matches[at] is not none { found += 1 }
+// Each item that's found earns the best precision at its level of confidence or any lower one.
+fn sum_of_precisions(ranked: [Prediction], matches: [ItemId?]) -> Int {
+  proved require is_ranked(ranked) and matches.size == ranked.size
+  claim result == total_earned(ranked, matches)
+
+  // However many boxes are sent, only one that found an item earns anything, and at most 1.
+  claim 0 <= result <= matches.count(item => item is not none) * full_precision
+
+  var earned = 0, best_precision = 0, found = matches.count(item => item is not none)
+  for at, prediction in reverse ranked {
+    invariant found == matches[..at].count(item => item is not none)
+    invariant best_precision == best_precision_from(ranked, matches, at)
+    invariant 0 <= best_precision <= full_precision
+    invariant earned == range_list(at, ranked.size).sum(i => earned_by(ranked, matches, i))
+    invariant 0 <= earned <= matches[at..].count(item => item is not none) * full_precision
+
+    // Predictions of equal confidence make one level, so their order among themselves doesn't
+    // count.
     if ranked.get(at + 1)?.confidence != prediction.confidence {
-      all.push(Level { predicted: at + 1, found })
+      proof level_is_a_prefix(ranked, matches, at)
+      best_precision = max(best_precision, found * full_precision / (at + 1))
+    }
+
+    if matches[at] is not none {
+      earned += best_precision
+      found -= 1
     }
   }
 
-  all
+  earned
 }
 
-// Each item that's found earns the best precision at its level or any lower one. The score is the
-// mean over all items, found or not.
-fn average_precision(all: [Level], item_count: Int) -> Score {
+// The score is the mean over all items, found or not.
+fn mean(earned: Int, item_count: Int) -> Score {
   require item_count > 0
-
-  var earned = 0, best_precision = 0
-  for at, level in reverse all {
-    best_precision = max(best_precision, level.found * full_precision / level.predicted)
-    found_above = if at == 0 { 0 } else { all[at - 1].found }
-    earned += (level.found - found_above) * best_precision
-  }
+  claim is_rounded_mean(result, earned, item_count)
 
   Millionths.from_ratio(earned, item_count * full_precision, :half_up)
     else panic("a mean of precisions is at most 1")
+}
+
+// Of the predictions that are at least this confident, the share that found an item. Every other,
+// whether it's a miss or a duplicate, counts against it.
+spec fn precision(ranked: [Prediction], matches: [ItemId?], confidence: Int) -> Int {
+  predicted = range_list(0, ranked.size).count(i => ranked[i].confidence >= confidence)
+  found = range_list(0, ranked.size)
+    .count(i => ranked[i].confidence >= confidence and matches.get(i) is some(some(_)))
+  if predicted == 0 { 0 } else { found * full_precision / predicted }
+}
+
+// The best precision at the confidence of this prediction, or of any that's ranked below it.
+spec fn best_precision_from(ranked: [Prediction], matches: [ItemId?], at: Int) -> Int {
+  decreases ranked.size - at
+
+  if not (0 <= at < ranked.size) { return 0 }
+  max(
+    precision(ranked, matches, ranked[at].confidence),
+    best_precision_from(ranked, matches, at + 1),
+  )
+}
+
+spec fn earned_by(ranked: [Prediction], matches: [ItemId?], at: Int) -> Int {
+  if matches.get(at) is some(some(_)) { best_precision_from(ranked, matches, at) } else { 0 }
+}
+
+spec fn total_earned(ranked: [Prediction], matches: [ItemId?]) -> Int {
+  range_list(0, ranked.size).sum(i => earned_by(ranked, matches, i))
+}
+
+spec fn is_rounded_mean(score: Score, total: Int, count: Int) -> Bool {
+  millionth = count * full_precision / 1_000_000
+  -millionth < 2 * (score.units * millionth - total) <= millionth
+}
+
+// The predictions that are as confident as the last one of a level are those up to it.
+proof fn level_is_a_prefix(ranked: [Prediction], matches: [ItemId?], last: Int) {
+  require is_ranked(ranked) and matches.size == ranked.size and 0 <= last < ranked.size
+  require ranked.get(last + 1)?.confidence != ranked[last].confidence
+  claim precision(ranked, matches, ranked[last].confidence)
+    == matches[..last + 1].count(item => item is not none) * full_precision / (last + 1)
+
+  confidence = ranked[last].confidence
+  prove every i in 0..ranked.size { (ranked[i].confidence >= confidence) == (i <= last) }
+  prove every n in 0..=ranked.size {
+    range_list(0, n).count(i => ranked[i].confidence >= confidence) == min(n, last + 1)
+  }
+
+  prove every n in 0..=ranked.size {
+    range_list(0, n)
+        .count(i => ranked[i].confidence >= confidence and matches.get(i) is some(some(_)))
+      == matches[..min(n, last + 1)].count(item => item is not none)
+  }
 }
