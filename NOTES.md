@@ -31,7 +31,10 @@ SPEC.md is a short brief, so these were decided here. The owner may want another
 - One bad line refuses a whole file, with its line number. A refused entry uses none of the 100.
 - A file's columns may come in any order, and others are ignored, up to 50 in all. Blank lines and
   spaces around a cell are ignored too.
-- A scene's or a label's name has 1 to 100 bytes, with no space at either end, and its case matters.
+- Each box is on one line, so a quoted cell can't have a line break. Otherwise a stray quote could
+  hide the lines after it, and their order would change the score.
+- A scene's or a label's name has 1 to 100 bytes, with no line break and no space at either end, and
+  its case matters.
 - A scene with no lines in the answers is an empty bin. The public and the private scenes each need
   at least one item, and the same item can't be listed twice.
 - An entry may leave scenes out, or have no boxes at all.

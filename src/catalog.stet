@@ -6,7 +6,8 @@ import ./matching { SceneNumber }
 const max_names = 20_000
 
 pub type Name = Text
-  where 1 <= it.size <= 100 and it == it.trim(), "must be 1 to 100 bytes, with no space at an end"
+  where 1 <= it.size <= 100 and it == it.trim(), "must be 1 to 100 bytes, with no space at an end",
+    not it.has('\n'), "can't have a line break"  // No line of a file could name it.
 
 // Both lists are sorted, so the order of the scenes doesn't show which are public.
 pub data Catalog { scenes: List<Text>, labels: List<Text>, public_scenes: Set<SceneNumber> }

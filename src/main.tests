@@ -112,6 +112,7 @@ test "terms that make no sense are refused" {
   with_server(() => {
     olga = log_in("olga")
     expect olga.post("/contests", terms.replace("bin-3", "bin-2")).status() == 400
+    expect olga.post("/contests", terms.replace("bin-3", `bin\n3`)).status() == 400
     for setting in [`"min_overlap":0`, `"min_overlap":1.01`, `"step":0`] {
       expect olga.post("/contests", terms.replace("}", ",{setting}}")).status() == 400
     }

@@ -1,5 +1,8 @@
 // Reads the CSV files that hold answers and entries. A refusal names a line and a column, but never
 // quotes the file, because refusals are logged.
+//
+// Each line is read by itself. If a quoted cell could run on, a stray quote would hide the lines
+// after it, and the order of an entry's lines would then change its score.
 import csv
 import error
 import server/http
@@ -23,11 +26,39 @@ type Billionths = Decimal(9)
 
 pub data SplitAnswers { public: Frozen<Answers>, private: Frozen<Answers> }
 
+// A file that has been cut after the line that names its columns.
+data Sheet { header: Str, header_number: Size, body: Str }
+
+// One line's cells, and the names of their columns.
+data Row { names: [Text], cells: List<Text> }
+
+type BadLine =
+  | not_csv(csv.ErrorKind)
+  | unknown_name(Literal)
+  | bad_number(column: Literal, low: Int, high: Int)
+  | empty_box
+  | full_scene
+  | listed_twice
+
+fn BadLine.refusal(self, line: Int) -> error.Error {
+  error.bad_request(match self {
+    :not_csv(kind) => "line {line}: this isn't valid CSV ({kind})"
+    :unknown_name(column) => "line {line}: the contest has no such {column}"
+    :bad_number(column, low, high) => "line {line}: {column} must be a number from {low} to {high}"
+    :empty_box => "line {line}: left must be less than right, and top than bottom"
+    :full_scene => "line {line}: a scene can have at most {max_lines_per_scene} boxes"
+    :listed_twice => "line {line}: this item is listed twice"
+  })
+}
+
 pub fn read_entry(file: [u8], catalog: Catalog) -> List<Prediction> {
+  sheet = cut_header(file)
+  names = column_names(sheet, item_columns + ["confidence"])
   var predictions = List<Prediction>()
-  each_line(file, catalog, item_columns + ["confidence"], (row, scene, item) => {
-    confidence = read_confidence(row)
-    predictions.push(Prediction { confidence, scene, label: item.label, box: item.box })
+  each_line(sheet, catalog, line => {
+    prediction = read_prediction(line, names, catalog)
+    predictions.push(prediction)
+    prediction.scene
   })
 
   predictions
@@ -35,11 +66,16 @@ pub fn read_entry(file: [u8], catalog: Catalog) -> List<Prediction> {
 
 // Each scene's items are sorted, so the order of the answers' lines can't affect a score either.
 pub fn read_answers(file: [u8], catalog: Catalog) -> SplitAnswers {
+  sheet = cut_header(file)
+  names = column_names(sheet, item_columns)
   var by_scene = List.filled(catalog.scenes.size, Set<Item>())
-  each_line(file, catalog, item_columns, (row, scene, item) => {
+  each_line(sheet, catalog, line => {
+    (scene, item) = read_item(read_row(line, names), catalog)
+
     // No prediction could tell the two apart, so the second could never be found.
-    error.check(not by_scene[scene].has(item), "line {row.line}: this item is listed twice")
+    if by_scene[scene].has(item) { fail BadLine.listed_twice }
     by_scene[scene].add(item)
+    scene
   })
 
   var public = Answers { scenes: Map() }, private = Answers { scenes: Map() }
@@ -53,72 +89,98 @@ pub fn read_answers(file: [u8], catalog: Catalog) -> SplitAnswers {
   SplitAnswers { public: Frozen.of(public), private: Frozen.of(private) }
 }
 
-fn each_line(
-  file: [u8],
-  catalog: Catalog,
-  columns: [Literal],
-  visit: fn(csv.Reader, SceneNumber, Item) fails error.Error,
-) {
-  text = file.utf8() else fail error.bad_request("the file isn't UTF-8 text")
-  var row = csv.named_reader(text, ',', max_columns) catch e { fail not_csv(e) }
-  for column in columns {
-    error.check(row.names.any(name => name == column), "the first line has no column `{column}`")
+fn cut_header(file: [u8]) -> Sheet {
+  text =
+    (file.utf8() else fail error.bad_request("the file isn't UTF-8 text")).trim_prefix("\u{feff}")
+  from_header = text.trim_start()
+  (header, body) = from_header.cut('\n')
+  Sheet {
+    header,
+    header_number: text.count("\n") - from_header.count("\n") + 1,
+    body: body else "",
+  }
+}
+
+fn column_names(sheet: Sheet, needed: [Literal]) -> List<Text> {
+  reader = csv.named_reader(sheet.header.trim_suffix("\r"), ',', max_columns) catch e {
+    fail BadLine.not_csv(e.kind).refusal(sheet.header_number)
   }
 
-  var line_count = 0, lines_in = List.filled(catalog.scenes.size, 0)
-  while row.next() catch e { fail not_csv(e) } {
-    scene = read_name(row, "scene", catalog.scenes)
+  for column in needed {
+    error.check(reader.names.any(name => name == column), "the first line has no column `{column}`")
+  }
+
+  reader.names
+}
+
+// Calls `visit` with each line that isn't blank. It returns the line's scene, for that one's limit.
+fn each_line(sheet: Sheet, catalog: Catalog, visit: fn(Str) -> SceneNumber fails BadLine) {
+  var number = sheet.header_number, line_count = 0, lines_in = List.filled(catalog.scenes.size, 0)
+  for line in sheet.body.split('\n') {
+    number += 1
+    if line.is_blank() { continue }
     line_count += 1
-    lines_in[scene] += 1
-    error.check(line_count <= max_lines, "a file can have at most {max_lines} boxes")
-    if lines_in[scene] > max_lines_per_scene {
-      fail error.bad_request(
-        "line {row.line}: a scene can have at most {max_lines_per_scene} boxes"
-      )
+    if line_count > max_lines {
+      fail error.bad_request("a file can have at most {max_lines} boxes")
     }
 
-    visit(row, scene, Item { label: read_name(row, "label", catalog.labels), box: read_box(row) })
+    scene = visit(line) catch problem { fail problem.refusal(number) }
+    lines_in[scene] += 1
+    if lines_in[scene] > max_lines_per_scene { fail BadLine.full_scene.refusal(number) }
   }
 }
 
-fn not_csv(problem: csv.ParseError) -> error.Error {
-  error.bad_request("line {problem.line}: this isn't valid CSV ({problem.kind})")
+fn read_prediction(line: Str, names: [Text], catalog: Catalog) -> Prediction {
+  row = read_row(line, names)
+  (scene, item) = read_item(row, catalog)
+  Prediction { confidence: read_confidence(row), scene, label: item.label, box: item.box }
 }
 
-fn cell(row: csv.Reader, column: Literal) -> Str {
-  (row.get(column) else panic("the first line has been checked")).trim()
+fn read_item(row: Row, catalog: Catalog) -> (SceneNumber, Item) {
+  scene = read_name(row, "scene", catalog.scenes)
+  (scene, Item { label: read_name(row, "label", catalog.labels), box: read_box(row) })
 }
 
-fn read_name(row: csv.Reader, column: Literal, names: [Text]) -> u16 {
-  number_of(names, cell(row, column))
-    else fail error.bad_request("line {row.line}: the contest has no such {column}")
+fn read_row(line: Str, names: [Text]) -> Row {
+  var reader = csv.reader_with_blank_lines(line.trim_suffix("\r"), ',')
+  reader.max_cells = max_columns
+  _ = reader.next() catch e { fail BadLine.not_csv(e.kind) }
+  if reader.row.size != names.size { fail BadLine.not_csv(:wrong_cell_count) }
+  Row { names, cells: reader.row }
 }
 
-fn read_box(row: csv.Reader) -> Rect {
+fn cell(row: Row, column: Literal) -> Str {
+  at = row.names.find_where(name => name == column) else panic("the first line has been checked")
+  row.cells[at].trim()
+}
+
+fn read_name(row: Row, column: Literal, names: [Text]) -> u16 {
+  number_of(names, cell(row, column)) else fail BadLine.unknown_name(column)
+}
+
+fn read_box(row: Row) -> Rect {
   (left, top) = (read_coordinate(row, "left"), read_coordinate(row, "top"))
   (right, bottom) = (read_coordinate(row, "right"), read_coordinate(row, "bottom"))
-  if left >= right or top >= bottom {
-    fail error.bad_request("line {row.line}: left must be less than right, and top than bottom")
-  }
+  if left >= right or top >= bottom { fail BadLine.empty_box }
 
   Rect { left, top, right, bottom }
 }
 
 // Detectors print floats with many digits, so numbers are rounded and not refused.
-fn read_coordinate(row: csv.Reader, column: Literal) -> Coordinate {
+fn read_coordinate(row: Row, column: Literal) -> Coordinate {
   pixels = read_number(row, column, -100_000, 100_000)
   (Pixels.from_float(pixels, :half_up) else panic("its range has been checked")).units
 }
 
-fn read_confidence(row: csv.Reader) -> Confidence {
+fn read_confidence(row: Row) -> Confidence {
   confidence = read_number(row, "confidence", 0, 1)
   (Billionths.from_float(confidence, :half_up) else panic("its range has been checked")).units
 }
 
-fn read_number(row: csv.Reader, column: Literal, low: Int, high: Int) -> F64 {
+fn read_number(row: Row, column: Literal, low: Int, high: Int) -> F64 {
   if cell(row, column).to_float() is some(number) and F64(low) <= number <= F64(high) {
     return number
   }
 
-  fail error.bad_request("line {row.line}: {column} must be a number from {low} to {high}")
+  fail BadLine.bad_number(column, low, high)
 }

@@ -1,3 +1,6 @@
+import random
+import ./scoring
+
 const item_header = "scene,label,left,top,right,bottom\n"
 const entry_header = "scene,label,left,top,right,bottom,confidence\n"
 
@@ -38,6 +41,65 @@ test "a bad line is refused by its number" {
     expect entry_problem("{entry_header}a,milk,-1e5,-1e5,1e5,1e5,0\n{line}")
       == "400 line 3: {problem}"
   }
+}
+
+// These lines were once read as one box in this order, and as two with the last two swapped.
+test "a stray quote is refused, and doesn't hide the lines after it" {
+  lines: List<Text> = [`b,milk,0,0,1,1,1,"big`, "b,milk,2,0,3,1,1,x", `b,milk,4,0,5,1,1,12"`]
+  (second, third) = each((1, 2), (2, 1))
+  file = "{entry_header.trim()},note\n{lines[0]}\n{lines[second]}\n{lines[third]}\n"
+  expect entry_problem(file) == "400 line 2: this isn't valid CSV (unclosed_quote)"
+}
+
+test "blank lines are skipped, but count toward a line's number" {
+  expect entry_problem("\u{feff}\r\n\n{entry_header}\r\n \nd,milk,0,0,1,1,1")
+    == "400 line 6: the contest has no such scene"
+  expect entry_problem("\nscene,scene") == "400 line 2: this isn't valid CSV (duplicate_column)"
+}
+
+test "a file can have 50 columns, and no more" {
+  (header, line) = (entry_header.trim() + ",".repeat(43), "b,milk,0,0,1,1,1" + ",".repeat(43))
+  expect entry_problem("{header}\n{line}") == "accepted"
+  expect entry_problem("{header},\n{line},") == "400 line 1: this isn't valid CSV (too_many_cells)"
+}
+
+// With few choices, lines tie, repeat and overlap. A note may have a stray quote.
+type Few = Int where 0 <= it <= 2
+type Note = plain | quoted | opens_quote | closes_quote
+data Line { scene: Few, left: Few, confidence: Few, note: Note, ends_in_cr: Bool, is_blank: Bool }
+
+fn Line.text(self, has_stray_quotes: Bool) -> Text {
+  note = match @note {
+    :opens_quote if has_stray_quotes => `"big`
+    :closes_quote if has_stray_quotes => `12"`
+    :quoted => `"a, b"`
+    else => "x"
+  }
+
+  cells = "{["a", "b", "c"][@scene]},milk,{@left},0,{@left + 3},1,0.{@confidence},{note}"
+  "{if @is_blank { "" } else { cells[..] }}{if @ends_in_cr { "\r" } else { "" }}"
+}
+
+// The public and the private score, or none if the entry is refused.
+fn scores_of(lines: [Text]) -> (scoring.Score, scoring.Score)? {
+  split = read_answers(item_header + "a,milk,0,0,3,1\nb,milk,0,0,3,1\nb,milk,2,0,5,1", bins())
+  entry = read_entry("{entry_header.trim()},note\n{lines.join("\n")}", bins()) catch _ {
+    return none
+  }
+
+  (scoring.score(split.public, entry, 0.5), scoring.score(split.private, entry, 0.5))
+}
+
+test "a file gets the same scores, or is refused, with its lines in any order" (
+  drawn: List<Line>,
+  has_stray_quotes: Bool,
+  seed: u64,
+) {
+  lines = drawn.map(line => line.text(has_stray_quotes))
+  var shuffled = copy lines, rng = random.new(seed)
+  rng.shuffle(edit shuffled)
+  expect scores_of(shuffled) == scores_of(lines)
+  expect has_stray_quotes or scores_of(lines) is not none
 }
 
 test "a file that isn't an entry is refused" {
