@@ -102,7 +102,11 @@ fn cut_header(file: [u8]) -> Sheet {
 }
 
 fn column_names(sheet: Sheet, needed: [Literal]) -> List<Text> {
-  reader = csv.named_reader(sheet.header.trim_suffix("\r"), ',', max_columns) catch e {
+  var reader = csv.named_reader(sheet.header.trim_suffix("\r"), ',', max_columns) catch e {
+    fail BadLine.not_csv(e.kind).refusal(sheet.header_number)
+  }
+
+  reader.rename_columns(name => Text(name.trim())) catch e {
     fail BadLine.not_csv(e.kind).refusal(sheet.header_number)
   }
 

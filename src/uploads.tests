@@ -25,6 +25,11 @@ test "an entry's columns are found by name, and its numbers are rounded" {
   expect read_entry(entry_header, bins()).is_empty()
 }
 
+test "spaces around a column's name are ignored, as they are around any cell" {
+  expect entry_problem(entry_header.replace(",", ", ") + "b, milk, 0, 0, 1, 1, 1") == "accepted"
+  expect entry_problem("left, left") == "400 line 1: this isn't valid CSV (duplicate_column)"
+}
+
 test "a bad line is refused by its number" {
   for (line, problem) in [
     ("d,milk,0,0,1,1,1", "the contest has no such scene"),
