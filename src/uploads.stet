@@ -6,9 +6,10 @@
 import csv
 import error
 import server/http
-import ./boxes { Coordinate, Rect }
+import ./boxes { Coordinate, MinOverlap, Rect }
 import ./catalog { Catalog, number_of }
 import ./matching { Answers, Confidence, Item, Prediction, SceneNumber }
+import ./scoring
 
 // The limits for a route that takes one of these files.
 pub const route_options = http.Options { max_body: 64 << 20, cpu: 60s, time_limit: 5m }
@@ -20,6 +21,7 @@ const max_columns = 50
 const max_lines_per_scene = 1_000
 
 const item_columns: List<Literal> = ["scene", "label", "left", "top", "right", "bottom"]
+const entry_columns: List<Literal> = item_columns + ["confidence"]
 
 type Pixels = Decimal(2)
 type Billionths = Decimal(9)
@@ -29,11 +31,14 @@ pub data SplitAnswers { public: Frozen<Answers>, private: Frozen<Answers> }
 // A file that has been cut after the line that names its columns.
 data Sheet { header: Str, header_number: Size, body: Str }
 
+data NumberedLine { number: Size, text: Str }
+
 // One line's cells, and the names of their columns.
 data Row { names: [Text], cells: List<Text> }
 
 type BadLine =
   | not_csv(csv.ErrorKind)
+  | missing_column(Literal)
   | unknown_name(Literal)
   | bad_number(column: Literal, low: Int, high: Int)
   | empty_box
@@ -43,6 +48,7 @@ type BadLine =
 fn BadLine.refusal(self, line: Int) -> error.Error {
   error.bad_request(match self {
     :not_csv(kind) => "line {line}: this isn't valid CSV ({kind})"
+    :missing_column(column) => "the first line has no column `{column}`"
     :unknown_name(column) => "line {line}: the contest has no such {column}"
     :bad_number(column, low, high) => "line {line}: {column} must be a number from {low} to {high}"
     :empty_box => "line {line}: left must be less than right, and top than bottom"
@@ -52,31 +58,91 @@ fn BadLine.refusal(self, line: Int) -> error.Error {
 }
 
 pub fn read_entry(file: [u8], catalog: Catalog) -> List<Prediction> {
+  // There's one prediction for each line that isn't blank, and it depends on no other line.
+  claim if succeeds {
+    cut_header(file) returns sheet
+      and column_names(sheet.header, entry_columns) returns names
+      and result.map(prediction => some(prediction))
+        == filled(sheet.body).map(line => prediction_on(line, names, catalog))
+  }
+
   sheet = cut_header(file)
-  names = column_names(sheet, item_columns + ["confidence"])
-  var predictions = List<Prediction>()
-  each_line(sheet, catalog, line => {
-    prediction = read_prediction(line, names, catalog)
+  names = column_names(sheet.header, entry_columns) catch e { fail e.refusal(sheet.header_number) }
+  lines = filled_lines(sheet)
+  var predictions = List<Prediction>(), lines_in = List.filled(catalog.scenes.size, 0)
+  for at, line in lines {
+    invariant predictions.size == at
+    invariant every i in 0..at {
+      prediction_on(lines[i].text, names, catalog) == predictions[i]
+    }
+
+    prediction = read_prediction(line.text, names, catalog) catch e { fail e.refusal(line.number) }
+    count_line(edit lines_in[prediction.scene], line.number)
     predictions.push(prediction)
-    prediction.scene
-  })
+  }
 
   predictions
+}
+
+// Two files that have the same header, and the same lines below it in any order, get the same
+// score.
+pub proof fn line_order_is_ignored(
+  file: [u8],
+  reordered: [u8],
+  catalog: Catalog,
+  answers: Answers,
+  least: MinOverlap,
+) {
+  require cut_header(file) returns a
+    and cut_header(reordered) returns b
+    and a.header == b.header
+    and is_permutation(a.body.parts('\n'), b.body.parts('\n'))
+  claim if read_entry(file, catalog) returns one and read_entry(reordered, catalog) returns other {
+    scoring.score(answers, one, least) == scoring.score(answers, other, least)
+  }
+
+  if read_entry(file, catalog) returns one and read_entry(reordered, catalog) returns other {
+    (a, b) = (cut_header(file), cut_header(reordered))
+    names = column_names(a.header, entry_columns)
+    permutation_filter(a.body.parts('\n'), b.body.parts('\n'), line => line.trim().size > 0)
+    permutation_map(filled(a.body), filled(b.body), line => prediction_on(line, names, catalog))
+    unwrapped_permutation(one, other)
+    scoring.order_is_ignored(answers, one, other, least)
+  }
+}
+
+proof fn unwrapped_permutation(a: [Prediction], b: [Prediction]) {
+  require is_permutation(a.map(it => some(it)), b.map(it => some(it)))
+  claim is_permutation(a, b)
+
+  prove every x: Prediction { a.count_of(x) == a.map(it => some(it)).count_of(some(x)) }
+  prove every x: Prediction { b.count_of(x) == b.map(it => some(it)).count_of(some(x)) }
+}
+
+spec fn filled(body: [u8]) -> [List<u8>] { body.parts('\n').filter(line => line.trim().size > 0) }
+
+// For the claims: what a line says when it's read alone, or none if it's refused.
+fn prediction_on(line: [u8], names: [Text], catalog: Catalog) -> Prediction? {
+  read_prediction(try line.utf8(), names, catalog) catch _ { return none }
 }
 
 // Each scene's items are sorted, so the order of the answers' lines can't affect a score either.
 pub fn read_answers(file: [u8], catalog: Catalog) -> SplitAnswers {
   sheet = cut_header(file)
-  names = column_names(sheet, item_columns)
+  names = column_names(sheet.header, item_columns) catch e { fail e.refusal(sheet.header_number) }
   var by_scene = List.filled(catalog.scenes.size, Set<Item>())
-  each_line(sheet, catalog, line => {
-    (scene, item) = read_item(read_row(line, names), catalog)
+  var lines_in = List.filled(catalog.scenes.size, 0)
+  for line in filled_lines(sheet) {
+    (scene, item) = read_item(read_row(line.text, names), catalog) catch e {
+      fail e.refusal(line.number)
+    }
+
+    count_line(edit lines_in[scene], line.number)
 
     // No prediction could tell the two apart, so the second could never be found.
-    if by_scene[scene].has(item) { fail BadLine.listed_twice }
+    if by_scene[scene].has(item) { fail BadLine.listed_twice.refusal(line.number) }
     by_scene[scene].add(item)
-    scene
-  })
+  }
 
   var public = Answers { scenes: Map() }, private = Answers { scenes: Map() }
   for scene, items in by_scene {
@@ -90,6 +156,11 @@ pub fn read_answers(file: [u8], catalog: Catalog) -> SplitAnswers {
 }
 
 fn cut_header(file: [u8]) -> Sheet {
+  // The header is the first line and the body is all the rest, unless there's something to skip.
+  claim if succeeds and file.trim_start() == file and not file.starts_with("\u{feff}") {
+    result.header == file.cut('\n').0 and result.body == (file.cut('\n').1 else [])
+  }
+
   text =
     (file.utf8() else fail error.bad_request("the file isn't UTF-8 text")).trim_prefix("\u{feff}")
   from_header = text.trim_start()
@@ -101,37 +172,43 @@ fn cut_header(file: [u8]) -> Sheet {
   }
 }
 
-fn column_names(sheet: Sheet, needed: [Literal]) -> List<Text> {
-  var reader = csv.named_reader(sheet.header.trim_suffix("\r"), ',', max_columns) catch e {
-    fail BadLine.not_csv(e.kind).refusal(sheet.header_number)
+fn column_names(header: Str, needed: [Literal]) -> List<Text> {
+  var reader = csv.named_reader(header.trim_suffix("\r"), ',', max_columns) catch e {
+    fail BadLine.not_csv(e.kind)
   }
 
-  reader.rename_columns(name => Text(name.trim())) catch e {
-    fail BadLine.not_csv(e.kind).refusal(sheet.header_number)
-  }
-
+  reader.rename_columns(name => Text(name.trim())) catch e { fail BadLine.not_csv(e.kind) }
   for column in needed {
-    error.check(reader.names.any(name => name == column), "the first line has no column `{column}`")
+    if not reader.names.any(name => name == column) { fail BadLine.missing_column(column) }
   }
 
   reader.names
 }
 
-// Calls `visit` with each line that isn't blank. It returns the line's scene, for that one's limit.
-fn each_line(sheet: Sheet, catalog: Catalog, visit: fn(Str) -> SceneNumber fails BadLine) {
-  var number = sheet.header_number, line_count = 0, lines_in = List.filled(catalog.scenes.size, 0)
-  for line in sheet.body.split('\n') {
+fn filled_lines(sheet: Sheet) -> List<NumberedLine> {
+  claim if succeeds { result.map(line => line.text.bytes) == filled(sheet.body) }
+
+  var lines = List<NumberedLine>(), number = sheet.header_number
+  for text in sheet.body.split('\n') {
+    invariant lines.map(line => line.text.bytes)
+        + _rest.remaining().filter(line => line.trim().size > 0)
+      == filled(sheet.body)
+
     number += 1
-    if line.is_blank() { continue }
-    line_count += 1
-    if line_count > max_lines {
+    if text.trim().is_empty() { continue }
+    if lines.size == max_lines {
       fail error.bad_request("a file can have at most {max_lines} boxes")
     }
 
-    scene = visit(line) catch problem { fail problem.refusal(number) }
-    lines_in[scene] += 1
-    if lines_in[scene] > max_lines_per_scene { fail BadLine.full_scene.refusal(number) }
+    lines.push(NumberedLine { number, text })
   }
+
+  lines
+}
+
+fn count_line(edit lines_in_scene: Int, number: Int) {
+  lines_in_scene += 1
+  if lines_in_scene > max_lines_per_scene { fail BadLine.full_scene.refusal(number) }
 }
 
 fn read_prediction(line: Str, names: [Text], catalog: Catalog) -> Prediction {

@@ -1,5 +1,4 @@
 import random
-import ./scoring
 
 const item_header = "scene,label,left,top,right,bottom\n"
 const entry_header = "scene,label,left,top,right,bottom,confidence\n"
