@@ -13,6 +13,19 @@ pub type Name = Text
 pub data Catalog { scenes: List<Text>, labels: List<Text>, public_scenes: Set<SceneNumber> }
 
 pub fn Catalog.new(public_scenes: [Name], private_scenes: [Name], labels: [Name]) -> Catalog {
+  // A scene is public if, and only if, the organizer listed it as public.
+  claim if succeeds {
+    every number in result.public_scenes {
+      number < result.scenes.size and any name in public_scenes { name == result.scenes[number] }
+    }
+  }
+
+  claim if succeeds {
+    every name in public_scenes {
+      number_of(result.scenes, name) is some(number) and result.public_scenes.has(number)
+    }
+  }
+
   error.check(not public_scenes.is_empty(), "there has to be a public scene")
   error.check(not private_scenes.is_empty(), "there has to be a private scene")
   error.check(not labels.is_empty(), "there has to be a label")
@@ -36,6 +49,8 @@ fn sorted_names(names: [Name], kind: Literal) -> List<Text> {
 
 // Returns a name's position among a catalog's scenes or labels.
 pub fn number_of(names: [Text], name: Str) -> u16? {
+  claim if result is some(number) { names.get(number) == name }
+
   at = names.partition_point(listed => listed < name)
   if names.get(at) == name { u16(at) } else { none }
 }

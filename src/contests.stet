@@ -53,7 +53,7 @@ fn set_answers(organizer: Staff<Text>, request: Request, id: Str, file: http.Bod
   answers = request.compute(() => uploads.read_answers(file.bytes, catalog))
   database.write(request, organizer, (state, _) => {
     state.contest(id).check_phase(:draft)
-    state.set_answers(id, answers.public, answers.private)
+    state.set_answers(id, answers)
     http.empty(204)
   })
 }

@@ -5,6 +5,7 @@ import server/saved_state { Tx }
 import server/store
 import ./catalog { Catalog }
 import ./contest { Contest, Entry, Phase, Vendor }
+import ./halves { Halves }
 import ./ladder
 import ./matching { Answers, Prediction }
 import ./scoring { Score }
@@ -47,9 +48,17 @@ fn State.may_enter(self, id: Str, vendor_id: Str, user_id: Str) -> Bool {
   vendor_id == user_id and @vendors.has((id, user_id)) and @is_in_phase(id, :open)
 }
 
-pub fn State.set_answers(edit self, id: Str, public: Frozen<Answers>, private: Frozen<Answers>) {
-  @public_answers.put(id, public)
-  @private_answers.put(id, private)
+pub fn State.set_answers(edit self, id: Str, answers: Halves) {
+  if @catalog(id).public_scenes != answers.public_scenes { panic("a catalog never changes") }
+  @public_answers.put(id, answers.public)
+  @private_answers.put(id, answers.private)
+}
+
+// Whether these answers have none but the contest's public scenes, or none but its private ones.
+fn State.is_one_half(self, id: Str, answers: Frozen<Answers>?, is_public: Bool) -> Bool {
+  half = answers else return true
+  catalog = @catalogs.get(id) else return false
+  every scene, _ in half.scenes { catalog.public_scenes.has(scene) == is_public }
 }
 
 pub fn State.unsealed_answers(self, id: Str) -> Frozen<Answers>? {
@@ -101,6 +110,17 @@ pub State is saved_state.Stored {
       )
     kept_answers = tx.keeps_rule("answers change only in a draft", answers_are_fixed)
     proved require kept_answers
+
+    halves_are_apart = public_answers.all_changes(
+      before.public_answers,
+      (id, _, now) => before.is_one_half(id, now, is_public: true),
+    )
+      and private_answers.all_changes(
+        before.private_answers,
+        (id, _, now) => before.is_one_half(id, now, is_public: false),
+      )
+    kept_apart = tx.keeps_rule("public and private answers are never mixed", halves_are_apart)
+    proved require kept_apart
 
     admitted_by_organizer = vendors.all_changes(before.vendors, ((id, _), was, _) => {
       was is not none or (is_organizer and not before.is_in_phase(id, :closed))

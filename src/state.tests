@@ -56,6 +56,15 @@ test "answers change only in a draft" {
   expect not is_allowed(before, "olga", state => state.private_answers.put("c", some_answers()))
 }
 
+test "public and private answers are never mixed" {
+  // Scene 0 is the public one.
+  scenes: List<u16> = each([0], [1], [0, 1])
+  half = Frozen.of(Answers { scenes: Map.of(scenes, scene => (scene, List<matching.Item>())) })
+  draft = state_in(:draft)
+  expect is_allowed(draft, "olga", state => state.public_answers.put("c", half)) == (scenes == [0])
+  expect is_allowed(draft, "olga", state => state.private_answers.put("c", half)) == (scenes == [1])
+}
+
 test "only an organizer admits a vendor, and before closing" {
   (user, phase) = (each("olga", "bo"), each(Phase.all))
   bo = Vendor { name: "bo" }

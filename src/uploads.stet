@@ -8,6 +8,7 @@ import error
 import server/http
 import ./boxes { Coordinate, MinOverlap, Rect }
 import ./catalog { Catalog, number_of }
+import ./halves { Halves, Listed }
 import ./matching { Answers, Confidence, Item, Prediction, SceneNumber }
 import ./scoring
 
@@ -25,8 +26,6 @@ const entry_columns: List<Literal> = item_columns + ["confidence"]
 
 type Pixels = Decimal(2)
 type Billionths = Decimal(9)
-
-pub data SplitAnswers { public: Frozen<Answers>, private: Frozen<Answers> }
 
 // A file that has been cut after the line that names its columns.
 data Sheet { header: Str, header_number: Size, body: Str }
@@ -126,33 +125,49 @@ fn prediction_on(line: [u8], names: [Text], catalog: Catalog) -> Prediction? {
   read_prediction(try line.utf8(), names, catalog) catch _ { return none }
 }
 
-// Each scene's items are sorted, so the order of the answers' lines can't affect a score either.
-pub fn read_answers(file: [u8], catalog: Catalog) -> SplitAnswers {
+pub fn read_answers(file: [u8], catalog: Catalog) -> Halves {
+  claim if succeeds {
+    identical(result, halves.split(read_listed(file, catalog), catalog))
+  }
+
+  answers = halves.split(read_listed(file, catalog), catalog)
+  error.check(answers.public.item_count() > 0, "the public scenes have no items")
+  error.check(answers.private.item_count() > 0, "the private scenes have no items")
+  answers
+}
+
+fn read_listed(file: [u8], catalog: Catalog) -> List<Listed> {
+  // There's one item for each line that isn't blank, and it depends on no other line.
+  claim if succeeds {
+    cut_header(file) returns sheet
+      and column_names(sheet.header, item_columns) returns names
+      and result.map(it => some(it))
+        == filled(sheet.body).map(line => item_on(line, names, catalog))
+  }
+
   sheet = cut_header(file)
   names = column_names(sheet.header, item_columns) catch e { fail e.refusal(sheet.header_number) }
-  var by_scene = List.filled(catalog.scenes.size, Set<Item>())
-  var lines_in = List.filled(catalog.scenes.size, 0)
-  for line in filled_lines(sheet) {
-    (scene, item) = read_item(read_row(line.text, names), catalog) catch e {
-      fail e.refusal(line.number)
-    }
+  lines = filled_lines(sheet)
+  var listed = List<Listed>(), lines_in = List.filled(catalog.scenes.size, 0)
+  var seen = List.filled(catalog.scenes.size, Set<Item>())
+  for at, line in lines {
+    invariant listed.size == at
+    invariant every i in 0..at { item_on(lines[i].text, names, catalog) == listed[i] }
 
-    count_line(edit lines_in[scene], line.number)
+    it = read_item(read_row(line.text, names), catalog) catch e { fail e.refusal(line.number) }
+    count_line(edit lines_in[it.scene], line.number)
 
     // No prediction could tell the two apart, so the second could never be found.
-    if by_scene[scene].has(item) { fail BadLine.listed_twice.refusal(line.number) }
-    by_scene[scene].add(item)
+    if seen[it.scene].has(it.item) { fail BadLine.listed_twice.refusal(line.number) }
+    seen[it.scene].add(it.item)
+    listed.push(it)
   }
 
-  var public = Answers { scenes: Map() }, private = Answers { scenes: Map() }
-  for scene, items in by_scene {
-    edit side = if catalog.public_scenes.has(u16(scene)) { public } else { private }
-    side.scenes[u16(scene)] = items.keys().sorted()
-  }
+  listed
+}
 
-  error.check(public.item_count() > 0, "the public scenes have no items")
-  error.check(private.item_count() > 0, "the private scenes have no items")
-  SplitAnswers { public: Frozen.of(public), private: Frozen.of(private) }
+fn item_on(line: [u8], names: [Text], catalog: Catalog) -> Listed? {
+  read_item(read_row(try line.utf8(), names), catalog) catch _ { return none }
 }
 
 fn cut_header(file: [u8]) -> Sheet {
@@ -213,13 +228,16 @@ fn count_line(edit lines_in_scene: Int, number: Int) {
 
 fn read_prediction(line: Str, names: [Text], catalog: Catalog) -> Prediction {
   row = read_row(line, names)
-  (scene, item) = read_item(row, catalog)
+  Listed { scene, item } = read_item(row, catalog)
   Prediction { confidence: read_confidence(row), scene, label: item.label, box: item.box }
 }
 
-fn read_item(row: Row, catalog: Catalog) -> (SceneNumber, Item) {
+fn read_item(row: Row, catalog: Catalog) -> Listed {
   scene = read_name(row, "scene", catalog.scenes)
-  (scene, Item { label: read_name(row, "label", catalog.labels), box: read_box(row) })
+  Listed {
+    scene,
+    item: Item { label: read_name(row, "label", catalog.labels), box: read_box(row) },
+  }
 }
 
 fn read_row(line: Str, names: [Text]) -> Row {
