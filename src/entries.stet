@@ -8,6 +8,7 @@ import server/verbs { Verbs }
 import ./contest { Entry, Vendor }
 import ./ladder { EntryNumber }
 import ./matching { Prediction }
+import ./scored { Scored }
 import ./scoring { Score }
 import ./state { State, database }
 import ./uploads
@@ -25,9 +26,6 @@ fn find_vendor(state: State, id: Str, user_id: Str) -> Vendor {
   state.vendors.get((id, user_id))
     else fail error.forbidden("the organizer hasn't admitted you", code: "not_a_vendor")
 }
-
-// An entry that has been read, with its exact score on the public scenes, which is never sent.
-data Scored { predictions: Frozen<List<Prediction>>, public_score: Score }
 
 data Receipt is Json { number: Int, moved_public_score: Bool, public_score: Score }
 
@@ -50,9 +48,7 @@ fn read_and_score(request: Request, id: Str, user_id: Str, file: [u8]) -> Scored
   answers = state.public_answers.get(id) else panic("a contest opens only with answers")
 
   request.compute(() => {
-    predictions = uploads.read_entry(file, catalog)
-    public_score = scoring.score(answers, predictions, contest.min_overlap)
-    Scored { predictions: Frozen.of(predictions), public_score }
+    Scored(answers, Frozen.of(uploads.read_entry(file, catalog)), contest.min_overlap)
   })
 }
 
@@ -65,7 +61,10 @@ fn add_entry(edit state: State, tx: Tx, id: Str, scored: Scored) -> Receipt {
     fail error.conflict("a vendor has at most {max_entries} entries", code: "too_many_entries")
   }
 
-  standing = ladder.climb(vendor.standing, number, scored.public_score, contest.step)
+  answers = state.public_answers.get(id) else panic("a contest opens only with answers")
+  score = scored.against(answers, contest.min_overlap)
+    else panic("an open contest's answers and terms are fixed")
+  standing = ladder.climb(vendor.standing, number, score, contest.step)
   vendor.standing = standing
   state.vendors.put((id, tx.user_id), vendor)
 

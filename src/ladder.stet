@@ -52,3 +52,18 @@ pub fn may_follow(earlier: Standing?, later: Standing?, step: Step) -> Bool {
   now = later else return false
   now == was or now.exact >= was.exact + step
 }
+
+// For the store's rules too: what an entry with this score has to do to a vendor's standing.
+pub spec fn is_outcome(
+  earlier: Standing?,
+  later: Standing?,
+  entry: Int,
+  score: Score,
+  step: Step,
+) -> Bool {
+  if earlier is some(was) and score < was.exact + step {
+    later == earlier
+  } else {
+    later is some(now) and now.entry == entry and now.exact == score
+  }
+}

@@ -19,6 +19,8 @@ pub Prediction is Ordered
 pub data Answers { scenes: Map<SceneNumber, List<Item>> }
 
 pub fn Answers.item_count(self) -> Int {
+  claim result == @scenes.entry_list().sum(entry => entry.value.size)
+
   var count = 0
   for _, items in @scenes { count += items.size }
   count
@@ -133,6 +135,22 @@ pub fn match_items(answers: Answers, ranked: [Prediction], least: MinOverlap) ->
   }
 
   without_duplicates(ranked.map(prediction => target(answers, prediction, least)))
+}
+
+// Equal answers may still hold their scenes in different orders, which makes no difference.
+pub proof fn equal_answers_match_alike(
+  a: Answers,
+  b: Answers,
+  ranked: [Prediction],
+  least: MinOverlap,
+) {
+  require a == b and is_ranked(ranked)
+  claim match_items(a, ranked, least) == match_items(b, ranked, least)
+  claim a.item_count() == b.item_count()
+
+  permutation_of_equal_maps(a.scenes, b.scenes)
+  prove ranked.map(prediction => target(a, prediction, least))
+    == ranked.map(prediction => target(b, prediction, least))
 }
 
 spec fn is_repeat(a: Prediction, b: Prediction) -> Bool {

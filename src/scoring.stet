@@ -44,6 +44,22 @@ pub proof fn other_scenes_are_ignored(
   claim score(answers, entry, least) == score(answers, other, least)
 }
 
+pub proof fn equal_answers_score_alike(
+  a: Answers,
+  b: Answers,
+  entry: [Prediction],
+  least: MinOverlap,
+) {
+  require a == b
+  claim if score(a, entry, least) returns one and score(b, entry, least) returns other {
+    one == other
+  }
+
+  prove rank(a, entry) == rank(b, entry)
+
+  matching.equal_answers_match_alike(a, b, rank(a, entry), least)
+}
+
 // Puts the most confident first. It sorts by every field, so nothing is left of the entry's order.
 fn rank(answers: Answers, predictions: [Prediction]) -> List<Prediction> {
   claim is_ranked(result)

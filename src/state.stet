@@ -8,6 +8,7 @@ import ./contest { Contest, Entry, Phase, Vendor }
 import ./halves { Halves }
 import ./ladder
 import ./matching { Answers, Prediction }
+import ./scored { is_score_of }
 import ./scoring { Score }
 
 pub const organizer_role = 1
@@ -152,6 +153,29 @@ pub State is saved_state.Stored {
     kept_ladder = tx.keeps_rule("a public score moves only on a clear gain", moves_clearly)
     proved require kept_ladder
 
+    saved_together = entries.all_changes(before.entries, (key, _, _) => predictions.has(key))
+      and predictions.all_changes(before.predictions, (key, _, _) => entries.has(key))
+    kept_together = tx.keeps_rule("an entry is saved with its boxes", saved_together)
+    proved require kept_together
+
+    taken_by_new_entry = vendors.all_changes(before.vendors, ((id, vendor), was, now) => {
+      now?.standing == was?.standing
+        or (now?.standing is some(standing)
+          and entries.has((id, vendor, standing.entry))
+          and not before.entries.has((id, vendor, standing.entry)))
+    })
+
+    kept_holder = tx.keeps_rule(
+      "a public score moves only to an entry that has just been sent",
+      taken_by_new_entry,
+    )
+    proved require kept_holder
+
+    name_is_fixed =
+      vendors.all_changes(before.vendors, (_, was, now) => was is none or now?.name == was?.name)
+    kept_name = tx.keeps_rule("a vendor keeps their name", name_is_fixed)
+    proved require kept_name
+
     choice_exists = vendors.all_changes(before.vendors, ((id, vendor), was, now) => {
       now?.chosen == was?.chosen
         or (now?.chosen is some(entry) and entries.has((id, vendor, entry)))
@@ -166,6 +190,26 @@ pub State is saved_state.Stored {
 
     kept_final = tx.keeps_rule("a final score is saved once, after closing", scored_once)
     proved require kept_final
+
+    // Scoring is too slow to repeat in a change, so these are proved but never run.
+    if not tx.skips_proof {
+      proved require every key: EntryKey { is_scored_in_public(before, after, key) }
+    }
+  }
+}
+
+// A new entry moves its vendor's public score, or leaves it, as its own boxes' score on its
+// contest's public answers says.
+spec fn is_scored_in_public(before: State, after: State, key: EntryKey) -> Bool {
+  if before.entries.row(key) is not none or after.entries.row(key) is none { return true }
+  (id, vendor_id, number) = key
+  contest = after.contests.row(id) else return false
+  answers = after.public_answers.row(id) else return false
+  boxes = after.predictions.row(key) else return false
+  earlier = before.vendors.row((id, vendor_id))?.standing
+  later = after.vendors.row((id, vendor_id))?.standing
+  if scoring.score(answers, boxes, contest.min_overlap) returns score {
+    ladder.is_outcome(earlier, later, number, score, contest.step)
   }
 }
 

@@ -1,5 +1,6 @@
 // These tests break each rule in `State.rules` on purpose. The routes never do, so nothing else
 // would notice if a rule were weakened or removed.
+import ./boxes { Rect }
 
 // Returns whether the rules let this user make the edit. Olga is the organizer.
 fn is_allowed(before: State, user_id: Str, make_edit: fn(edit State)) -> Bool {
@@ -76,18 +77,53 @@ fn set_standing(edit state: State, take standing: ladder.Standing?) {
   state.vendors.put(("c", "ann"), Vendor { name: "ann", standing })
 }
 
-fn standing_at(score: Score) -> ladder.Standing { ladder.climb(none, 1, score, 0.01) }
+fn standing_at(score: Score, entry: Int) -> ladder.Standing {
+  ladder.climb(none, entry, score, 0.01)
+}
+
+fn add_entry(edit state: State, vendor: Str, number: Int) {
+  state.entries.insert(("c", vendor, number), Entry { received_at: Moment.epoch(), box_count: 0 })
+  state.predictions.insert(("c", vendor, number), Frozen.of(List<Prediction>()))
+}
+
+// Ann sends an entry, which takes over her public score.
+fn move_score(edit state: State, score: Score, entry: Int) {
+  add_entry(edit state, "ann", entry)
+  set_standing(edit state, standing_at(score, entry))
+}
 
 test "a vendor acts only for themselves, and only while the contest is open" {
   (user, phase) = (each("ann", "bo", "olga"), each(Phase.all))
-  (before, allowed) = (state_in(phase), user == "ann" and phase == :open)
+  var before = state_in(phase)
+  add_entry(edit before, "ann", 1)
+  allowed = user == "ann" and phase == :open
+  choosing = Vendor { name: "ann", chosen: 1 }
+  expect is_allowed(before, user, state => add_entry(edit state, "ann", 2)) == allowed
+  expect is_allowed(before, user, state => move_score(edit state, 0.5, 2)) == allowed
+  expect is_allowed(before, user, state => state.vendors.put(("c", "ann"), choosing)) == allowed
+  expect not is_allowed(before, "bo", state => add_entry(edit state, "bo", 1))
+}
+
+test "an entry is saved with its boxes" {
   key: EntryKey = ("c", "ann", 1)
-  entry = Entry { received_at: Moment.epoch(), box_count: 0 }
+  (before, entry) = (state_in(:open), Entry { received_at: Moment.epoch(), box_count: 0 })
   boxes = Frozen.of(List<Prediction>())
-  expect is_allowed(before, user, state => state.entries.insert(key, entry)) == allowed
-  expect is_allowed(before, user, state => state.predictions.insert(key, boxes)) == allowed
-  expect is_allowed(before, user, state => set_standing(edit state, standing_at(0.5))) == allowed
-  expect not is_allowed(before, "bo", state => state.entries.insert(("c", "bo", 1), entry))
+  expect not is_allowed(before, "ann", state => state.entries.insert(key, entry))
+  expect not is_allowed(before, "ann", state => state.predictions.insert(key, boxes))
+}
+
+test "an entry can't be edited" {
+  var before = state_in(:open)
+  add_entry(edit before, "ann", 1)
+  box = Rect { left: 0, top: 0, right: 1, bottom: 1 }
+  better: List<Prediction> = [Prediction { confidence: 1, scene: 0, label: 0, box }]
+  larger = Entry { received_at: Moment.epoch(), box_count: 1 }
+  expect not is_allowed(before, "ann", state => state.entries.put(("c", "ann", 1), larger))
+  expect not is_allowed(
+    before,
+    "ann",
+    state => state.predictions.put(("c", "ann", 1), Frozen.of(better)),
+  )
 }
 
 test "an entry can't be taken back" {
@@ -100,11 +136,30 @@ test "an entry can't be taken back" {
 
 test "a public score moves only on a clear gain, and can't be reset" {
   var before = state_in(:open)
-  set_standing(edit before, standing_at(0.5))
-  expect is_allowed(before, "ann", state => set_standing(edit state, standing_at(0.51)))
-  expect not is_allowed(before, "ann", state => set_standing(edit state, standing_at(0.509999)))
+  move_score(edit before, 0.5, 1)
+  expect is_allowed(before, "ann", state => move_score(edit state, 0.51, 2))
+  expect not is_allowed(before, "ann", state => move_score(edit state, 0.509999, 2))
   expect not is_allowed(before, "ann", state => set_standing(edit state, none))
   expect not is_allowed(before, "ann", state => state.vendors.remove(("c", "ann")))
+}
+
+test "a public score moves only to an entry that has just been sent" {
+  var before = state_in(:open)
+  move_score(edit before, 0.5, 1)
+  add_entry(edit before, "bo", 3)
+  holder = each(1..=4)
+  expect is_allowed(before, "ann", state => {
+    add_entry(edit state, "ann", 2)
+    set_standing(edit state, standing_at(0.9, holder))
+  }) == (holder == 2)
+
+  with_head_start = Vendor { name: "cy", standing: standing_at(0.9, 1) }
+  expect not is_allowed(before, "olga", state => state.vendors.insert(("c", "cy"), with_head_start))
+}
+
+test "a vendor keeps their name" {
+  renamed = Vendor { name: "bo" }
+  expect not is_allowed(state_in(:open), "ann", state => state.vendors.put(("c", "ann"), renamed))
 }
 
 test "a vendor chooses among their own entries" {
