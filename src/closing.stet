@@ -10,7 +10,7 @@ import server/saved_state { Tx }
 import server/store
 import server/verbs { Verbs }
 import ./places { Finisher, Place }
-import ./scoring { Score }
+import ./scored { Scored }
 import ./state { State, database }
 
 // A vendor whose entry is waiting for its final score.
@@ -54,7 +54,7 @@ fn close(organizer: Staff<Text>, request: Request, id: Str) -> Response {
   })
 }
 
-pub fn score_finalist(job: jobs.Job<Finalist>) -> Score {
+pub fn score_finalist(job: jobs.Job<Finalist>) -> Scored {
   Finalist { contest_id, vendor_id, entry } = job.value
   state = database.state()
   least = state.contest(contest_id).min_overlap
@@ -64,13 +64,22 @@ pub fn score_finalist(job: jobs.Job<Finalist>) -> Score {
     saved => saved.predictions.get((contest_id, vendor_id, entry)),
   ) else panic("an entry is never removed")
 
-  cores.compute(() => scoring.score(answers, predictions, least))
+  cores.compute(() => Scored(answers, predictions, least))
     else fail error.unavailable("the scoring was interrupted")
 }
 
-fn save(edit state: State, edit _tx: Tx, finalist: Finalist, score: Score) {
-  state.contest(finalist.contest_id).check_phase(:closed)
-  state.final_scores.insert((finalist.contest_id, finalist.vendor_id), score)
+// Nothing that the job read can have changed, but a proof can't see from one moment to another. So
+// this compares it with what's stored, which is far quicker than scoring it.
+pub fn save(edit state: State, edit _tx: Tx, finalist: Finalist, scored: Scored) {
+  Finalist { contest_id, vendor_id, entry } = finalist
+  is_chosen = state.vendors.get((contest_id, vendor_id))?.entry_to_rank() == entry
+    and state.predictions.get((contest_id, vendor_id, entry)) == scored.predictions
+  if not is_chosen { panic("a closed contest's choices and entries are fixed") }
+
+  answers = state.unsealed_answers(contest_id) else panic("a finalist's contest has closed")
+  score = scored.against(answers, state.contest(contest_id).min_overlap)
+    else panic("a closed contest's answers and terms are fixed")
+  state.final_scores.insert((contest_id, vendor_id), score)
 }
 
 data Ranking is Json { places: List<Place> }

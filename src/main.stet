@@ -20,7 +20,7 @@ import ./vendors
 
 // `unsealed_answers` is the only way to read the private answers, and only the final scoring calls
 // it.
-claim never uses state.State.unsealed_answers except [closing.score_finalist]
+claim never uses state.State.unsealed_answers except [closing.score_finalist, closing.save]
 
 fn add_routes(edit router: http.Router<Text>) {
   accounts.add_routes(edit router)

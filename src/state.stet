@@ -191,9 +191,19 @@ pub State is saved_state.Stored {
     kept_final = tx.keeps_rule("a final score is saved once, after closing", scored_once)
     proved require kept_final
 
+    has_entered = final_scores.all_changes(before.final_scores, (key, _, _) => {
+      vendors.get(key)?.entry_to_rank() is not none
+    })
+
+    kept_finalists = tx.keeps_rule("only a vendor who has entered gets a final score", has_entered)
+    proved require kept_finalists
+
     // Scoring is too slow to repeat in a change, so these are proved but never run.
     if not tx.skips_proof {
       proved require every key: EntryKey { is_scored_in_public(before, after, key) }
+      proved require every key: VendorKey {
+        after.final_scores.row(key) == before.final_scores.row(key) or after.is_ranked_fairly(key)
+      }
     }
   }
 }
@@ -211,6 +221,19 @@ spec fn is_scored_in_public(before: State, after: State, key: EntryKey) -> Bool 
   if scoring.score(answers, boxes, contest.min_overlap) returns score {
     ladder.is_outcome(earlier, later, number, score, contest.step)
   }
+}
+
+// A vendor's final score is that of the entry that they chose, or else of the one with their public
+// score, on their contest's private answers and at its own overlap.
+spec fn State.is_ranked_fairly(self, key: VendorKey) -> Bool {
+  (id, vendor_id) = key
+  score = @final_scores.row(key) else return false
+  contest = @contests.row(id) else return false
+  answers = @private_answers.row(id) else return false
+  vendor = @vendors.row(key) else return false
+  entry = (vendor.chosen else vendor.standing?.entry) else return false
+  boxes = @predictions.row((id, vendor_id, entry)) else return false
+  is_score_of(score, answers, boxes, contest.min_overlap)
 }
 
 fn is_next_step(was: Contest?, now: Contest?) -> Bool {

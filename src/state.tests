@@ -176,10 +176,17 @@ test "a vendor chooses among their own entries" {
 test "a final score is saved once, after closing" {
   phase = each(Phase.all)
   var before = state_in(phase)
+  move_score(edit before, 0.5, 1)
   expect is_allowed(before, "", state => state.final_scores.put(("c", "ann"), 0.5))
     == (phase == :closed)
 
   before.final_scores.put(("c", "ann"), 0.5)
   expect not is_allowed(before, "olga", state => state.final_scores.put(("c", "ann"), 0.6))
   expect not is_allowed(before, "olga", state => state.final_scores.remove(("c", "ann")))
+}
+
+test "only a vendor who has entered gets a final score" {
+  // Ann was admitted, and Bo wasn't.
+  key: VendorKey = ("c", each("ann", "bo"))
+  expect not is_allowed(state_in(:closed), "", state => state.final_scores.put(key, 0.5))
 }
