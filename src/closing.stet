@@ -11,7 +11,7 @@ import server/store
 import server/verbs { Verbs }
 import ./places { Finisher, Place }
 import ./scored { Scored }
-import ./state { State, database }
+import ./state { State, database, vendors_in }
 
 // A vendor whose entry is waiting for its final score.
 data Finalist { contest_id: Text, vendor_id: Text, entry: Int }
@@ -45,7 +45,7 @@ fn close(organizer: Staff<Text>, request: Request, id: Str) -> Response {
     contest.phase = :closed
     state.contests.put(id, contest)
 
-    for ((_, vendor_id), vendor) in state.vendors.all().under(id).to_list() {
+    for ((_, vendor_id), vendor) in vendors_in(state.vendors, id) {
       entry = vendor.entry_to_rank() else continue
       Finalists {}.add(edit tx, id, Finalist { contest_id: id, vendor_id, entry })
     }
@@ -84,18 +84,37 @@ pub fn save(edit state: State, edit _tx: Tx, finalist: Finalist, scored: Scored)
 
 data Ranking is Json { places: List<Place> }
 
-// It's shown whole or not at all, so nobody sees a winner who's then overtaken.
 fn show_ranking(_: Anyone, request: Request, id: Str) -> Ranking {
-  database.read(request, state => {
-    state.contest(id).check_phase(:closed)
-    var finishers = List<Finisher>()
-    for (key, vendor) in state.vendors.all().under(id).to_list() {
-      if vendor.entry_to_rank() is none { continue }
-      score = state.final_scores.get(key)
-        else fail error.conflict("the chosen entries are still being scored", code: "scoring")
-      finishers.push(Finisher { vendor: vendor.name, score })
-    }
+  database.read(request, state => ranking(state, id))
+}
 
-    Ranking { places: places.in_order(finishers) }
+// It's shown whole or not at all, so nobody sees a winner who's then overtaken.
+fn ranking(state: State, id: Str) -> Ranking {
+  claim if succeeds {
+    state.contests.row(id)?.phase == :closed and places.is_in_order(result.places)
+  }
+
+  // Every vendor who has entered is listed once, with their own final score, and nobody else is.
+  spec entrants =
+    vendors_in(state.vendors, id).filter(((_, vendor)) => vendor.entry_to_rank() is not none)
+  claim if succeeds {
+    (every (key, _) in entrants { state.final_scores.row(key) is not none })
+      and is_permutation(
+        places.finishers_in(result.places),
+        entrants.map(((key, vendor)) => Finisher {
+          vendor: vendor.name,
+          score: state.final_scores.row(key) else 0,
+        }),
+      )
+  }
+
+  state.contest(id).check_phase(:closed)
+  rows = vendors_in(state.vendors, id).filter(((_, vendor)) => vendor.entry_to_rank() is not none)
+  finishers = rows.map(((key, vendor)) => {
+    score = state.final_scores.get(key)
+      else fail error.conflict("the chosen entries are still being scored", code: "scoring")
+    Finisher { vendor: vendor.name, score }
   })
+
+  Ranking { places: places.in_order(finishers) }
 }

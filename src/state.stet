@@ -43,6 +43,16 @@ pub const database = saved_state.Database<State>.new()
 pub fn State.contest(self, id: Str) -> Contest { error.found(@contests.get(id)) }
 pub fn State.catalog(self, id: Str) -> Frozen<Catalog> { error.found(@catalogs.get(id)) }
 
+pub fn vendors_in(vendors: store.Table<VendorKey, Vendor>, id: Str) -> List<(VendorKey, Vendor)> {
+  // It has each of this contest's vendors once, and no others.
+  claim every (key, vendor) in result { key.0 == id and vendors.row(key) == vendor }
+  claim every key: VendorKey {
+    if key.0 == id and vendors.row(key) is not none { result.map(row => row.0).count_of(key) == 1 }
+  }
+
+  vendors.all().under(id).to_list()
+}
+
 fn State.is_in_phase(self, id: Str, phase: Phase) -> Bool { @contests.get(id)?.phase == phase }
 
 fn State.may_enter(self, id: Str, vendor_id: Str, user_id: Str) -> Bool {
