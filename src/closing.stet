@@ -82,14 +82,14 @@ pub fn save(edit state: State, edit _tx: Tx, finalist: Finalist, scored: Scored)
   state.final_scores.insert((contest_id, vendor_id), score)
 }
 
-data Ranking is Json { places: List<Place> }
+pub data Ranking is Json { places: List<Place> }
 
 fn show_ranking(_: Anyone, request: Request, id: Str) -> Ranking {
   database.read(request, state => ranking(state, id))
 }
 
 // It's shown whole or not at all, so nobody sees a winner who's then overtaken.
-fn ranking(state: State, id: Str) -> Ranking {
+pub fn ranking(state: State, id: Str) -> Ranking {
   claim if succeeds {
     state.contests.row(id)?.phase == :closed and places.is_in_order(result.places)
   }

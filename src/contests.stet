@@ -6,6 +6,7 @@ import server/verbs { Verbs }
 import ./boxes { MinOverlap }
 import ./catalog { Catalog, Name }
 import ./contest { Contest, Phase, Title }
+import ./halves { Halves }
 import ./ladder { Step }
 import ./state { State, database }
 import ./uploads
@@ -30,7 +31,7 @@ data NewContest is Json {
   step: Step = 0.01,
 }
 
-data Summary is Json { id: Text, title: Text, phase: Phase }
+pub data Summary is Json { id: Text, title: Text, phase: Phase }
 
 fn summary(id: Str, contest: Contest) -> Summary {
   Summary { id, title: contest.title, phase: contest.phase }
@@ -52,40 +53,48 @@ fn set_answers(organizer: Staff<Text>, request: Request, id: Str, file: http.Bod
   catalog = database.state().catalog(id)
   answers = request.compute(() => uploads.read_answers(file.bytes, catalog))
   database.write(request, organizer, (state, _) => {
-    state.contest(id).check_phase(:draft)
-    state.set_answers(id, answers)
+    replace_answers(edit state, id, answers)
     http.empty(204)
   })
 }
 
-fn open(organizer: Staff<Text>, request: Request, id: Str) -> Response {
-  database.write(request, organizer, (state, _) => {
-    var contest = state.contest(id)
-    contest.check_phase(:draft)
-    if not state.public_answers.has(id) {
-      fail error.conflict("the contest has no answers yet", code: "no_answers")
-    }
+pub fn replace_answers(edit state: State, id: Str, answers: Halves) {
+  state.contest(id).check_phase(:draft)
+  state.set_answers(id, answers)
+}
 
-    contest.phase = :open
-    state.contests.put(id, contest)
-    http.json_of(200, summary(id, contest))
-  })
+fn open(organizer: Staff<Text>, request: Request, id: Str) -> Response {
+  database.write(request, organizer, (state, _) => http.json_of(200, open_draft(edit state, id)))
+}
+
+pub fn open_draft(edit state: State, id: Str) -> Summary {
+  var contest = state.contest(id)
+  contest.check_phase(:draft)
+  if not state.public_answers.has(id) {
+    fail error.conflict("the contest has no answers yet", code: "no_answers")
+  }
+
+  contest.phase = :open
+  state.contests.put(id, contest)
+  summary(id, contest)
 }
 
 type PageSize = Int where 1 <= it <= 200
-data Wanted is http.Query { from: Text = "", limit: PageSize = 50 }
-data ContestPage { contests: List<Summary>, next: Text? }
+pub data Wanted is http.Query { from: Text = "", limit: PageSize = 50 }
+pub data ContestPage { contests: List<Summary>, next: Text? }
 ContestPage is Json { writes_null = true }
 
 fn list(_: Anyone, request: Request, wanted: Wanted) -> ContestPage {
-  database.read(request, state => {
-    page = state.contests.all().page(wanted.from, wanted.limit, (id, row) => summary(id, row))
-    ContestPage { contests: page.items, next: page.next }
-  })
+  database.read(request, state => contest_page(state, wanted))
+}
+
+pub fn contest_page(state: State, wanted: Wanted) -> ContestPage {
+  page = state.contests.all().page(wanted.from, wanted.limit, (id, row) => summary(id, row))
+  ContestPage { contests: page.items, next: page.next }
 }
 
 // It says how many scenes are public, but not which.
-data Details is Json {
+pub data Details is Json {
   id: Text,
   title: Text,
   phase: Phase,
@@ -97,17 +106,19 @@ data Details is Json {
 }
 
 fn show(_: Anyone, request: Request, id: Str) -> Details {
-  database.read(request, state => {
-    (contest, catalog) = (state.contest(id), state.catalog(id))
-    Details {
-      id,
-      title: contest.title,
-      phase: contest.phase,
-      min_overlap: contest.min_overlap,
-      step: contest.step,
-      public_scene_count: catalog.public_scenes.size,
-      scenes: catalog.scenes,
-      labels: catalog.labels,
-    }
-  })
+  database.read(request, state => details(state, id))
+}
+
+pub fn details(state: State, id: Str) -> Details {
+  (contest, catalog) = (state.contest(id), state.catalog(id))
+  Details {
+    id,
+    title: contest.title,
+    phase: contest.phase,
+    min_overlap: contest.min_overlap,
+    step: contest.step,
+    public_scene_count: catalog.public_scenes.size,
+    scenes: catalog.scenes,
+    labels: catalog.labels,
+  }
 }

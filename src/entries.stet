@@ -5,9 +5,11 @@ import json { Json }
 import server/http { Created, Reply, Request, Response, SignedIn }
 import server/saved_state { Tx }
 import server/verbs { Verbs }
+import ./boxes { MinOverlap }
+import ./catalog { Catalog }
 import ./contest { Entry, Vendor }
 import ./ladder { EntryNumber }
-import ./matching { Prediction }
+import ./matching { Answers }
 import ./scored { Scored }
 import ./scoring { Score }
 import ./state { State, database }
@@ -27,10 +29,16 @@ fn find_vendor(state: State, id: Str, user_id: Str) -> Vendor {
     else fail error.forbidden("the organizer hasn't admitted you", code: "not_a_vendor")
 }
 
-data Receipt is Json { number: Int, moved_public_score: Bool, public_score: Score }
+pub data Receipt is Json { number: Int, moved_public_score: Bool, public_score: Score }
+
+// All that an entry's file is read and scored by.
+pub data PublicTest { catalog: Frozen<Catalog>, answers: Frozen<Answers>, least: MinOverlap }
 
 fn submit(caller: SignedIn<Text>, request: Request, id: Str, file: http.Body) -> Response {
-  scored = read_and_score(request, id, caller.id, file.bytes)
+  // This is too slow to be part of the change, but what it reads is fixed once a contest has
+  // opened.
+  given = public_test(database.state(), id, caller.id)
+  scored = request.compute(() => read_and_score(given, file.bytes))
   database.write(
     request,
     caller,
@@ -38,21 +46,27 @@ fn submit(caller: SignedIn<Text>, request: Request, id: Str, file: http.Body) ->
   )
 }
 
-// This is too slow to be part of the change, but what it reads is fixed once a contest has opened.
 // It lets a closed contest through, so that a retry of an entry that was in time gets its receipt.
-fn read_and_score(request: Request, id: Str, user_id: Str, file: [u8]) -> Scored {
-  state = database.state()
+pub fn public_test(state: State, id: Str, user_id: Str) -> PublicTest {
   _ = find_vendor(state, id, user_id)
   (contest, catalog) = (state.contest(id), state.catalog(id))
   if contest.phase != :closed { contest.check_phase(:open) }
   answers = state.public_answers.get(id) else panic("a contest opens only with answers")
-
-  request.compute(() => {
-    Scored(answers, Frozen.of(uploads.read_entry(file, catalog)), contest.min_overlap)
-  })
+  PublicTest { catalog, answers, least: contest.min_overlap }
 }
 
-fn add_entry(edit state: State, tx: Tx, id: Str, scored: Scored) -> Receipt {
+fn read_and_score(given: PublicTest, file: [u8]) -> Scored {
+  Scored(given.answers, Frozen.of(uploads.read_entry(file, given.catalog)), given.least)
+}
+
+pub fn add_entry(edit state: State, tx: Tx, id: Str, scored: Scored) -> Receipt {
+  // The boxes are saved under the receipt's number, and a choice that's been made stays as it is.
+  claim if succeeds {
+    state.predictions.row((id, tx.user_id, result.number)) == scored.predictions
+      and state.vendors.row((id, tx.user_id))?.chosen
+        == (old state).vendors.row((id, tx.user_id))?.chosen
+  }
+
   contest = state.contest(id)
   contest.check_phase(:open)
   var vendor = find_vendor(state, id, tx.user_id)
@@ -78,36 +92,49 @@ fn add_entry(edit state: State, tx: Tx, id: Str, scored: Scored) -> Receipt {
   }
 }
 
-data EntryLine is Json { number: Int, received_at: Moment, box_count: Int }
-data OwnEntries { public_score: Score?, entry_to_rank: Int?, entries: List<EntryLine> }
+pub data EntryLine is Json { number: Int, received_at: Moment, box_count: Int }
+pub data OwnEntries { public_score: Score?, entry_to_rank: Int?, entries: List<EntryLine> }
 OwnEntries is Json { writes_null = true }
 
 fn list(caller: SignedIn<Text>, request: Request, id: Str) -> OwnEntries {
-  database.read(request, state => {
-    (vendor, step) = (find_vendor(state, id, caller.id), state.contest(id).step)
-    rows = state.entries.all().under((id, caller.id)).to_list()
-    OwnEntries {
-      public_score: vendor.standing.map(standing => standing.shown(step)),
-      entry_to_rank: vendor.entry_to_rank(),
-      entries: rows.map((((_, _, number), entry)) => {
-        EntryLine { number, received_at: entry.received_at, box_count: entry.box_count }
-      }),
-    }
-  })
+  database.read(request, state => own_entries(state, id, caller.id))
+}
+
+pub fn own_entries(state: State, id: Str, user_id: Str) -> OwnEntries {
+  (vendor, step) = (find_vendor(state, id, user_id), state.contest(id).step)
+  rows = state.entries.all().under((id, user_id)).to_list()
+  OwnEntries {
+    public_score: vendor.standing.map(standing => standing.shown(step)),
+    entry_to_rank: vendor.entry_to_rank(),
+    entries: rows.map((((_, _, number), entry)) => {
+      EntryLine { number, received_at: entry.received_at, box_count: entry.box_count }
+    }),
+  }
 }
 
 data Choice is Json { entry: EntryNumber }
 
 fn choose(caller: SignedIn<Text>, request: Request, id: Str, choice: Choice) -> Response {
   database.write(request, caller, (state, tx) => {
-    var vendor = find_vendor(state, id, tx.user_id)
-    state.contest(id).check_phase(:open)
-    if not state.entries.has((id, tx.user_id, choice.entry)) {
-      fail error.bad_request("you have no entry with that number", code: "no_entry")
-    }
-
-    vendor.chosen = choice.entry
-    state.vendors.put((id, tx.user_id), vendor)
+    set_choice(edit state, id, tx.user_id, choice.entry)
     http.empty(204)
   })
+}
+
+pub fn set_choice(edit state: State, id: Str, user_id: Str, entry: EntryNumber) {
+  // A vendor can choose any entry of theirs while the contest is open, and that one is saved.
+  claim succeeds
+    == ((old state).contests.row(id)?.phase == :open
+      and (old state).vendors.row((id, user_id)) is not none
+      and (old state).entries.row((id, user_id, entry)) is not none)
+  claim if succeeds { state.vendors.row((id, user_id))?.chosen == entry }
+
+  var vendor = find_vendor(state, id, user_id)
+  state.contest(id).check_phase(:open)
+  if not state.entries.has((id, user_id, entry)) {
+    fail error.bad_request("you have no entry with that number", code: "no_entry")
+  }
+
+  vendor.chosen = entry
+  state.vendors.put((id, user_id), vendor)
 }

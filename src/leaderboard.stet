@@ -10,13 +10,13 @@ pub fn add_routes(edit router: http.Router<Text>) {
   router.read("GET /contests/:id/leaderboard", show)
 }
 
-data Leaderboard is Json { places: List<Place> }
+pub data Leaderboard is Json { places: List<Place> }
 
 fn show(_: Anyone, request: Request, id: Str) -> Leaderboard {
   database.read(request, state => leaderboard(state, id))
 }
 
-fn leaderboard(state: State, id: Str) -> Leaderboard {
+pub fn leaderboard(state: State, id: Str) -> Leaderboard {
   // Every vendor who has a public score is listed once, with that score rounded, and nobody else
   // is.
   claim if succeeds {

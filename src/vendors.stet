@@ -4,7 +4,7 @@ import json { Json }
 import server/http { Created, Reply, Request, Response, Staff }
 import server/verbs { Verbs }
 import ./contest { Vendor }
-import ./state { database, organizer_role }
+import ./state { State, database, organizer_role, vendors_in }
 
 const max_vendors = 1_000
 
@@ -13,37 +13,46 @@ pub fn add_routes(edit router: http.Router<Text>) {
   router.write("POST /contests/:id/vendors", admit)
 }
 
-data Admission is Json { name: Text }
-data Admitted is Json { vendors: List<Text> }
+pub data Admission is Json { name: Text }
+pub data Admitted is Json { vendors: List<Text> }
+
+pub data Account { id: Text, name: Text, role: Int }
 
 fn admit(organizer: Staff<Text>, request: Request, id: Str, admission: Admission) -> Response {
   database.write(request, organizer, (state, tx) => {
-    if state.contest(id).phase == :closed {
-      fail error.conflict("the contest has closed", code: "wrong_phase")
-    }
-
-    member = tx.members.by_name(admission.name)
-      else fail error.bad_request("no account has that name", code: "no_account")
-    if member.role >= organizer_role {
-      fail error.conflict("an organizer can't be a vendor", code: "is_organizer")
-    }
-
-    if state.vendors.has((id, member.id)) {
-      fail error.conflict("that vendor has already been admitted", code: "already_admitted")
-    }
-
-    if state.vendors.count_under(id) >= max_vendors {
-      fail error.conflict("a contest has at most {max_vendors} vendors", code: "too_many_vendors")
-    }
-
-    state.vendors.insert((id, member.id), Vendor { name: member.name })
-    Created(Admission { name: member.name }).respond()
+    account = tx.members.by_name(admission.name)
+      .map(it => Account { id: it.id, name: it.name, role: it.role })
+    Created(add_vendor(edit state, id, account)).respond()
   })
 }
 
+pub fn add_vendor(edit state: State, id: Str, account: Account?) -> Admission {
+  if state.contest(id).phase == :closed {
+    fail error.conflict("the contest has closed", code: "wrong_phase")
+  }
+
+  member = account else fail error.bad_request("no account has that name", code: "no_account")
+  if member.role >= organizer_role {
+    fail error.conflict("an organizer can't be a vendor", code: "is_organizer")
+  }
+
+  if state.vendors.has((id, member.id)) {
+    fail error.conflict("that vendor has already been admitted", code: "already_admitted")
+  }
+
+  if state.vendors.count_under(id) >= max_vendors {
+    fail error.conflict("a contest has at most {max_vendors} vendors", code: "too_many_vendors")
+  }
+
+  state.vendors.insert((id, member.id), Vendor { name: member.name })
+  Admission { name: member.name }
+}
+
 fn list(_: Staff<Text>, request: Request, id: Str) -> Admitted {
-  database.read(request, state => {
-    _ = state.contest(id)
-    Admitted { vendors: state.vendors.all().under(id).values().map(vendor => vendor.name).sorted() }
-  })
+  database.read(request, state => admitted(state, id))
+}
+
+pub fn admitted(state: State, id: Str) -> Admitted {
+  _ = state.contest(id)
+  Admitted { vendors: vendors_in(state.vendors, id).map(((_, vendor)) => vendor.name).sorted() }
 }
