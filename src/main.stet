@@ -15,6 +15,7 @@ import ./closing
 import ./contests
 import ./entries
 import ./leaderboard
+import ./privacy
 import ./state { database, organizer_role }
 import ./vendors
 

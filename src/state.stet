@@ -79,6 +79,12 @@ pub fn State.unsealed_answers(self, id: Str) -> Frozen<Answers>? {
   if @is_in_phase(id, :closed) { @private_answers.get(id) } else { none }
 }
 
+pub spec fn State.differs_only_in_private_answers(self, other: State) -> Bool {
+  // A table on disk is compared by its rows, and not by where they're kept.
+  identical(self, State { ..other, private_answers: @private_answers, predictions: @predictions })
+    and every key: EntryKey { @predictions.row(key) == other.predictions.row(key) }
+}
+
 pub State is saved_state.Stored {
   keeps_members = true
   keeps_jobs = true
