@@ -1,5 +1,6 @@
 // These tests run the real server on a simulated network, disk and clock.
 import json
+import random
 import tasks
 import server/access_test { Customer }
 import server/request_search
@@ -380,25 +381,106 @@ fn play(olga: TestClient, ann: TestClient, contest: Str) -> List<Reply> {
   ]
 }
 
+// Files that are refused, each for a line about a private scene. Some of those lines match an item.
+fn bad_files() -> List<Text> {
+  var files = List<Text>()
+  for scene in ["bin-1", "bin-3"] {
+    for rest in [
+      "rice,0,0,10,10,1",
+      "tea,0,0,10,10,2",
+      "milk,0,0,10,10,2",
+      "tea,10,0,0,10,1",
+      "tea,0,0,10,10",
+      `tea,0,0,10,10,"1`,
+    ] {
+      files.push("{finding(1, 2)}{scene},{rest}")
+    }
+
+    files.push(finding(0, 0) + "{scene},tea,0,0,10,10,1\n".repeat(1_001))
+  }
+
+  files
+}
+
+// Runs a contest on these answers up to just before closing. Returns its path, and all that anyone
+// was shown, apart from its id and the times of its entries.
+fn shown_before_closing(
+  olga: TestClient,
+  ann: TestClient,
+  file: Str,
+  probe: Str,
+) -> (Text, List<Text>) {
+  contest = draft_contest(olga)
+  var replies = [olga.put("{contest}/answers", file, :text)] + play(olga, ann, contest)
+  replies.push(enter(ann, contest, probe))
+  expect replies.all(reply => reply.status() < 300)
+
+  refusals = bad_files().map(bad => enter(ann, contest, bad))
+  expect refusals.all(reply => reply.status() == 400)
+  replies.append(refusals)
+
+  for viewer in [olga, ann, anonymous()] {
+    for path in ["", "/vendors", "/entries", "/leaderboard", "/ranking"] {
+      replies.push(viewer.get("{contest}{path}"))
+    }
+  }
+
+  own = ann.get("{contest}/entries")
+  varying = [Text(contest.trim_prefix("/contests/"))]
+    + List.filled_by(own.int_at("entries.size"), at => own.text_at("entries.{at}.received_at"))
+  shown = replies.map(reply => {
+    var body = Text(reply.body)
+    for part in varying { body = body.replace(part, "") }
+    "{reply.status()} {body}"
+  })
+
+  (contest, shown)
+}
+
 test "before closing, not even the organizer is shown anything that depends on the private answers" {
   with_server(() => {
     (olga, ann) = (log_in("olga"), sign_up("ann"))
     var shown = List<List<Text>>(), rankings = List<Text>()
     for file in [Text(answers), other_private_answers()] {
-      contest = draft_contest(olga)
-      var replies = [olga.put("{contest}/answers", file, :text)] + play(olga, ann, contest)
-      for path in ["", "/vendors", "/entries", "/leaderboard", "/ranking"] {
-        replies.push(olga.get("{contest}{path}"))
-      }
-
-      id = contest.trim_prefix("/contests/")
-      shown.push(replies.map(reply => "{reply.status()} {reply.body.replace(id, "ID")}"))
+      (contest, replies) = shown_before_closing(olga, ann, file, finding(2, 2))
+      shown.push(replies)
       expect olga.post("{contest}/close", "").status() == 202
       rankings.push(final_places(contest))
     }
 
     expect shown[0] == shown[1]
     expect rankings == ["1 ann 1.000000", "1 ann 0.000000"]
+  })
+}
+
+// Some of these lie just where a public item does.
+type Slot = Int where 0 <= it <= 4
+data PrivateItem { is_in_first_bin: Bool, is_tea: Bool, slot: Slot }
+
+fn PrivateItem.line(self) -> Text {
+  scene = if @is_in_first_bin { "bin-1" } else { "bin-3" }
+  label = if @is_tea { "tea" } else { "milk" }
+  "{scene},{label},{@slot * 10},0,{@slot * 10 + 10},10"
+}
+
+test "whatever the private answers are, the same is shown before closing" (
+  first: PrivateItem,
+  rest: List<PrivateItem>,
+  seed: u64,
+) {
+  set_time_limit(120s)
+
+  // The private lines are mixed in among the public ones, and Ann sends them all as an entry too.
+  usual = answers.lines()
+  var lines = usual[1..5].map(line => Text(line)), rng = random.new(seed)
+  for item in [first] + rest { lines.push_unique(item.line()) }
+  rng.shuffle(edit lines)
+  probe = finding(0, 0) + lines.map(line => "{line},1\n").join("")
+
+  with_server(() => {
+    (olga, ann) = (log_in("olga"), sign_up("ann"))
+    expect shown_before_closing(olga, ann, "{usual[0]}\n{lines.join("\n")}", probe).1
+      == shown_before_closing(olga, ann, answers, probe).1
   })
 }
 
@@ -420,6 +502,7 @@ test "before closing, no route shows a vendor anything that depends on the priva
     )
 
     expect play(olga, ann, contest).all(reply => reply.status() < 300)
+    for file in bad_files() { expect enter(ann, contest, file).status() == 400 }
   })
 }
 
