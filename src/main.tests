@@ -529,6 +529,70 @@ test "an entry scores the same with its lines in any order" {
   })
 }
 
+type Who = ann | bo
+type Found = Int where 0 <= it <= 4
+type PrivateFound = Int where 0 <= it <= 2
+type Number = Int where 1 <= it <= 3
+type Action = send(Who, Found, PrivateFound) | pick(Who, Number) | crash
+type Actions = List<Action> where it.size <= 16
+
+// What each of a vendor's entries found, and the numbers of the two that may be ranked.
+data ModelVendor { sent: List<(Found, PrivateFound)> = [], holder: Int = 0, chosen: Int? = none }
+
+// The places that `places_in` should give, from each vendor's name and score in hundredths.
+fn model_places(scores: [(Text, Int)]) -> Text {
+  scores
+    .sorted_by(((_, score)) => -score)
+    .map(((name, score)) => {
+      "{1 + scores.count(it => it.1 > score)} {name} {(F64(score) / 100.0).to_fixed(6)}"
+    })
+    .join(", ")
+}
+
+test "the leaderboard and the ranking agree with a plain list of entries" (actions: Actions) {
+  set_time_limit(120s)
+  with_server(() => {
+    (olga, clients) = (log_in("olga"), [sign_up("ann"), sign_up("bo")])
+    contest = open_contest(olga, ["ann", "bo"], `,"step":0.3`)
+    var model = [ModelVendor {}, ModelVendor {}]
+    for action in actions {
+      match action {
+        :send(who, public, private) => {
+          edit vendor = model[Int(who)]
+          vendor.sent.push((public, private))
+          moves = vendor.holder == 0 or (public - vendor.sent[vendor.holder - 1].0) * 25 >= 30
+          if moves { vendor.holder = vendor.sent.size }
+          receipt = enter(clients[Int(who)], contest, finding(public, private))
+          expect receipt.int_at("number") == vendor.sent.size
+          expect receipt.json_at("moved_public_score") == "{moves}"
+        }
+        :pick(who, number) => {
+          exists = number <= model[Int(who)].sent.size
+          expect choose(clients[Int(who)], contest, number).status()
+            == if exists { 204 } else { 400 }
+          if exists { model[Int(who)].chosen = number }
+        }
+        :crash => {
+          kill()
+          start([])
+        }
+      }
+    }
+
+    var public = List<(Text, Int)>(), private = List<(Text, Int)>()
+    for at, vendor in model {
+      if vendor.sent.is_empty() { continue }
+      name = Text(Who.all[at].name)
+      public.push((name, vendor.sent[vendor.holder - 1].0 * 25 / 30 * 30))
+      private.push((name, vendor.sent[(vendor.chosen else vendor.holder) - 1].1 * 50))
+    }
+
+    expect places_in(anonymous().get("{contest}/leaderboard")) == model_places(public)
+    expect olga.post("{contest}/close", "").status() == 202
+    expect final_places(contest) == model_places(private)
+  })
+}
+
 test "an entry or a choice that races with closing counts if, and only if, it was accepted" {
   with_server(() => {
     (olga, ann, bo) = (log_in("olga"), sign_up("ann"), sign_up("bo"))
