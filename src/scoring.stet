@@ -30,6 +30,8 @@ pub proof fn order_is_ignored(
 ) {
   require is_permutation(entry, reordered)
   claim score(answers, entry, least) == score(answers, reordered, least)
+
+  prove rank(answers, entry) == rank(answers, reordered)
 }
 
 // Two entries that agree on the scenes being scored get the same score, whatever else they say.
@@ -42,6 +44,8 @@ pub proof fn other_scenes_are_ignored(
   require entry.filter(line => answers.scenes.has(line.scene))
     == other.filter(line => answers.scenes.has(line.scene))
   claim score(answers, entry, least) == score(answers, other, least)
+
+  prove rank(answers, entry) == rank(answers, other)
 }
 
 pub proof fn equal_answers_score_alike(
