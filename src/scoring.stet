@@ -162,6 +162,8 @@ proof fn level_is_a_prefix(ranked: [Prediction], matches: [ItemId?], last: Int) 
     == matches[..last + 1].count(item => item is not none) * full_precision / (last + 1)
 
   confidence = ranked[last].confidence
+
+  // The list is ranked, so the confident ones all come first. The two counts follow from that.
   prove every i in 0..ranked.size { (ranked[i].confidence >= confidence) == (i <= last) }
   prove every n in 0..=ranked.size {
     range_list(0, n).count(i => ranked[i].confidence >= confidence) == min(n, last + 1)

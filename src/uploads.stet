@@ -103,7 +103,6 @@ pub proof fn line_order_is_ignored(
   if read_entry(file, catalog) returns one and read_entry(reordered, catalog) returns other {
     (a, b) = (cut_header(file), cut_header(reordered))
     names = column_names(a.header, entry_columns)
-    permutation_filter(a.body.parts('\n'), b.body.parts('\n'), line => line.trim().size > 0)
     permutation_map(filled(a.body), filled(b.body), line => prediction_on(line, names, catalog))
     unwrapped_permutation(one, other)
     scoring.order_is_ignored(answers, one, other, least)
@@ -205,10 +204,6 @@ fn filled_lines(sheet: Sheet) -> List<NumberedLine> {
 
   var lines = List<NumberedLine>(), number = sheet.header_number
   for text in sheet.body.split('\n') {
-    invariant lines.map(line => line.text.bytes)
-        + _rest.remaining().filter(line => line.trim().size > 0)
-      == filled(sheet.body)
-
     number += 1
     if text.trim().is_empty() { continue }
     if lines.size == max_lines {
