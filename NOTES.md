@@ -19,7 +19,8 @@ SPEC.md is a short brief, so these were decided here. The owner may want another
 1. A true item is credited to at most one of my predictions, and a duplicate is a false alarm.
 2. Nothing that anyone is shown before closing depends on the private scenes' answers.
 3. Reordering the lines of my entry never changes its score.
-4. My public score moves only on a clear improvement, and never goes down.
+4. My public score is that of an entry that I sent. It moves only on a clear improvement, and never
+   goes down.
 5. I'm ranked on the entry that I chose, and on the private scenes alone.
 6. The terms and the answers don't change once a contest opens, and no entry, choice or score
    changes once it closes.
@@ -37,6 +38,7 @@ SPEC.md is a short brief, so these were decided here. The owner may want another
   its case matters.
 - A scene with no lines in the answers is an empty bin. The public and the private scenes each need
   at least one item, and the same item can't be listed twice.
+- The organizer is told why their own file of answers was refused, even if it's for a private scene.
 - An entry may leave scenes out, or have no boxes at all.
 - If a prediction overlaps two items equally, it's aimed at the one whose (left, top, right, bottom)
   is least.

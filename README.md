@@ -63,9 +63,10 @@ A contest's phase goes from `draft` to `open` to `closed`.
 An error is JSON, with `error` and `message`. To retry a write safely, send an `idempotency-key`
 header. `GET /healthz` says that the server is up.
 
-A CSV file's first line names its columns, as above. Boxes are in pixels, from -100,000 to 100,000,
-and confidences are from 0 to 1. A file can have 64 MiB and 500,000 boxes, with 1,000 in a scene. A
-contest can have 20,000 scenes, 20,000 labels and 1,000 vendors, and a vendor 100 entries in it.
+A CSV file's first line names its columns, as above, and each other line is one box. Boxes are in
+pixels, from -100,000 to 100,000, and confidences are from 0 to 1. A file can have 64 MiB and
+500,000 boxes, with 1,000 in a scene. A contest can have 20,000 scenes, 20,000 labels and 1,000
+vendors, and a vendor 100 entries in it.
 
 ## Scoring
 1. Each prediction is aimed at the item of the same scene and label that it overlaps most, by
@@ -78,29 +79,66 @@ contest can have 20,000 scenes, 20,000 labels and 1,000 vendors, and a vendor 10
    holds it by at least `step`. The public score is shown rounded down to a multiple of `step`.
 
 ## What's proved, and what's tested
-Proved:
-- No item is credited to two predictions, and a repeated box is a false alarm. An item that a
-  prediction is aimed at is always credited. Whether a prediction's label and overlap fit an item
-  is only tested.
-- Reordering an entry's predictions never changes its score, and predictions for the private scenes
-  never change a score on the public ones, or the other way round. Reading the predictions from CSV,
-  and splitting the answers into public and private, are only tested.
-- The function that reads the stored private answers gives nothing before closing, and only the
-  final scoring calls it. The compiler keeps other modules from their table.
-- Given an entry's score, the public score moves exactly as step 4 says. No route moves it on a
-  smaller gain, or lowers it. That the route passes in the right score is only tested.
-- No route or job changes a contest's terms, reopens it, changes its answers after it opens, or
-  changes an entry or a final score that's been saved.
+The proofs are about calls that return, and trust sign-in and the store's library. Those about
+stored data cover every change by any route or job, but don't look again at rows already saved.
+
+**Matching and scoring.** Proved:
+- No item is credited to two predictions, and a repeated box is a false alarm. An item that any
+  prediction is aimed at is credited, and to the most confident of them.
+- The score is step 3's average precision, with each precision cut to twelve places. Every
+  prediction for the scenes being scored counts in it, so a duplicate costs what any false alarm
+  does. Predictions for other scenes never change it.
+
+Whether a prediction's label and overlap fit an item, and which of two it overlaps more, are only
+tested. The tests compare with a plain model that counts cells, at every `min_overlap`.
+
+**The order of lines.** Proved: two accepted files with the same header, and the same lines below it
+in any order, get the same score. Each line that isn't blank gives one prediction, by itself. That a
+line's cells are read correctly, and that the order doesn't decide whether a file is accepted, are
+only tested.
+
+**The private answers.** Proved:
+- The public half of an upload has just the items on the lines for public scenes, and the private
+  half just the others. Neither of the stored tables is ever given a scene of the other kind.
+- Two servers that differ only in their private answers give the same replies and refusals to any
+  run of these: listing or showing contests, vendors, entries, the leaderboard or the ranking;
+  saving answers; opening; admitting; entering; and choosing.
+- Only the final scoring calls the function that reads the private answers, which gives nothing
+  before closing. No final score is saved any earlier.
+
+The second of those is about the functions that src/privacy.stet lists. That each handler sends just
+what its function returns is only tested, as are the other routes. Nothing checks timing. An
+organizer whose own file of answers is refused is told why, even if that's a private scene's line.
+
+**The public score.** Proved:
+- It moves only to an entry that the vendor has just sent, and exactly when step 4 says, by the
+  score of that entry's saved boxes on its contest's public answers and at its `min_overlap`. So it
+  never goes down.
+- The leaderboard lists each vendor who has one, with it rounded down, in order and with the right
+  rank.
+
+**The final ranking.** Proved:
+- A vendor can choose any entry of their own while the contest is open, and no other. That choice is
+  saved, and sending another entry doesn't change it.
+- A final score is that of the vendor's chosen entry, or else of the one that holds their public
+  score, on the contest's private answers and at its `min_overlap`. It's saved once, after closing.
+- The ranking is shown only when everyone who entered has a final score. It lists each of them with
+  that score, in order and with the right rank.
+
+Scoring is too slow for a write, so it's done beforehand. The proofs about saved scores rest on a
+check in each such write, that what was scored is what's stored. That a valid entry is accepted,
+that its saved boxes are those in the request, that every finalist is scored in the end, and that
+ties are listed by name, are only tested.
+
+**What stays fixed.** Proved:
+- No route or job changes a contest's terms, reopens it, changes its answers after it opens, renames
+  a vendor, or changes an entry or a final score that's been saved.
 - A vendor's entries, choice and public score change only by their own request, and only while the
-  contest is open. They can choose only among their own entries. This trusts sign-in.
+  contest is open.
 
-Checked on every write: only an organizer sets up or runs a contest, or admits a vendor.
+**Checked on every write:** only an organizer sets up or runs a contest, or admits a vendor.
 
-Only tested:
-- The arithmetic of overlap and average precision, and that the most confident prediction comes
-  first, against plain models.
-- That replies before closing are the same under different private answers, and that no vendor sees
-  another's entries.
-- That the chosen entry is the one that's ranked, and the order of the places.
+**Also only tested:**
+- That no vendor sees another's entries.
 - That entries and the ranking survive crashes, a failing disk and races with closing.
 - The largest contest, on the built server.
