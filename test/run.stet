@@ -3,6 +3,7 @@
 import exec
 import json { Json }
 import settings
+import tasks
 import web
 
 data Login is Json { name: Text, password: Text }
@@ -39,6 +40,7 @@ fn start() -> exec.Child {
     settings: [
       exec.EnvVar { name: "ORGANIZER_NAME", value: "olga" },
       exec.EnvVar { name: "ORGANIZER_PASSWORD", value: password },
+      exec.EnvVar { name: "STET_MEMORY", value: "1500M" },
     ],
   }
 
@@ -76,6 +78,18 @@ fn upload(method: Str, file: Str) -> web.Request {
   web.Request { method, body: :bytes("text/csv", file.bytes) }
 }
 
+// Returns the contest's id.
+fn open_contest(olga: web.Client, terms: Terms, answers: Str, vendors: [Text]) -> Text {
+  id = olga.post_json<Contest>("/contests", json.encode(terms)).id
+  _ = olga.request("/contests/{id}/answers", upload("PUT", answers))
+  for vendor in vendors {
+    _ = olga.post_json<Admission>("/contests/{id}/vendors", json.encode(Admission { name: vendor }))
+  }
+
+  _ = olga.post("/contests/{id}/open", :empty)
+  id
+}
+
 fn set_up(olga: web.Client) -> Text {
   terms = Terms {
     title: "Bins",
@@ -84,11 +98,7 @@ fn set_up(olga: web.Client) -> Text {
     labels: List.filled_by(name_count - 2, number => name(number)) + ["tea", "jam"],
   }
 
-  id = olga.post_json<Contest>("/contests", json.encode(terms)).id
-  _ = olga.request("/contests/{id}/answers", upload("PUT", boxes(full_scenes)))
-  _ = olga.post_json<Admission>("/contests/{id}/vendors", json.encode(Admission { name: "ann" }))
-  _ = olga.post("/contests/{id}/open", :empty)
-  id
+  open_contest(olga, terms, boxes(full_scenes), ["ann"])
 }
 
 fn wait_for_ranking(client: web.Client, id: Str) -> Ranking {
@@ -101,6 +111,31 @@ fn wait_for_ranking(client: web.Client, id: Str) -> Ranking {
   }
 
   panic("the ranking never came")
+}
+
+// Just before closing, many vendors each send an entry with as many boxes as are allowed. There
+// isn't the memory to score them all at once.
+fn rush(url: Url, olga: web.Client) {
+  scenes = List.filled_by(full_scenes, number => "{number}")
+  terms = Terms {
+    title: "Rush",
+    public_scenes: scenes[1..],
+    private_scenes: scenes[..1],
+    labels: ["t"],
+  }
+
+  header: Text = "scene,label,left,top,right,bottom,confidence\n"
+  lines = scenes.map(scene => "{scene},t,0,0,1,1,1\n")
+  names = List.filled_by(40, number => "vendor{number}")
+  vendors = names.map(vendor => sign_in(url, "/join", vendor))
+  id = open_contest(olga, terms, header + lines.join(""), names)
+
+  entry = upload("POST", header + lines.join("").repeat(boxes_per_scene))
+  statuses = tasks.map(vendors, vendor => vendor.send("/contests/{id}/entries", entry).status())
+  lost = statuses.count(status => status != some(201))
+  if lost > 0 {
+    panic("{lost} of the entries that came at once weren't accepted")
+  }
 }
 
 fn main() {
@@ -127,5 +162,6 @@ fn main() {
     panic("the ranking is wrong")
   }
 
+  rush(url, olga)
   if exec.stop(server, :term, 10s) is not :exited(0) { panic("the server didn't stop cleanly") }
 }
