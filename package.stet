@@ -8,3 +8,5 @@ limits src/main.stet
   may edit ($DATA or data) including $MORE_DATA
   // The rules about scores in src/state.stet are only proved, so nothing would stop such a change.
   nobody may use saved_state.Tx.skip_proof
+  // A request's long work has to wait its turn, or a rush of them could fill the memory.
+  only src/turns may use http.Request.compute
