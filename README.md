@@ -68,6 +68,9 @@ pixels, from -100,000 to 100,000, and confidences are from 0 to 1. A file can ha
 500,000 boxes, with 1,000 in a scene. A contest can have 20,000 scenes, 20,000 labels and 1,000
 vendors, and a vendor 100 entries in it.
 
+Files take turns to be scored: four of 8 MiB or more at once, and only one from each caller. Smaller
+ones count by their size. One that has waited four minutes gets 503 `busy`, and can be sent again.
+
 ## Scoring
 1. Each prediction is aimed at the item of the same scene and label that it overlaps most, by
    intersection over union, as long as that's at least `min_overlap`.

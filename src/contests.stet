@@ -9,6 +9,7 @@ import ./contest { Contest, Phase, Title }
 import ./halves { Halves }
 import ./ladder { Step }
 import ./state { State, database }
+import ./turns
 import ./uploads
 
 pub fn add_routes(edit router: http.Router<Text>) {
@@ -51,11 +52,15 @@ fn create(organizer: Staff<Text>, request: Request, new: NewContest) -> Response
 // No route sends the answers back, and the reply doesn't even count them.
 fn set_answers(organizer: Staff<Text>, request: Request, id: Str, file: http.Body) -> Response {
   catalog = database.state().catalog(id)
-  answers = request.compute(() => uploads.read_answers(file.bytes, catalog))
-  database.write(request, organizer, (state, _) => {
-    replace_answers(edit state, id, answers)
-    http.empty(204)
-  })
+  turns.compute_and_save(
+    request,
+    file.bytes.size,
+    () => uploads.read_answers(file.bytes, catalog),
+    answers => database.write(request, organizer, (state, _) => {
+      replace_answers(edit state, id, answers)
+      http.empty(204)
+    }),
+  )
 }
 
 pub fn replace_answers(edit state: State, id: Str, answers: Halves) {

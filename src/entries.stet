@@ -13,6 +13,7 @@ import ./matching { Answers }
 import ./scored { Scored }
 import ./scoring { Score }
 import ./state { State, database }
+import ./turns
 import ./uploads
 
 const max_entries = 100
@@ -38,11 +39,13 @@ fn submit(caller: SignedIn<Text>, request: Request, id: Str, file: http.Body) ->
   // This is too slow to be part of the change, but what it reads is fixed once a contest has
   // opened.
   given = public_test(database.state(), id, caller.id)
-  scored = request.compute(() => read_and_score(given, file.bytes))
-  database.write(
+  turns.compute_and_save(
     request,
-    caller,
-    (state, tx) => Created(add_entry(edit state, tx, id, scored)).respond(),
+    file.bytes.size,
+    () => read_and_score(given, file.bytes),
+    scored => database.write(request, caller, (state, tx) => {
+      Created(add_entry(edit state, tx, id, scored)).respond()
+    }),
   )
 }
 
