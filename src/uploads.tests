@@ -29,6 +29,15 @@ test "spaces around a column's name are ignored, as they are around any cell" {
   expect entry_problem("left, left") == "400 line 1: this isn't valid CSV (duplicate_column)"
 }
 
+test "spaces around a quoted cell are ignored too" {
+  expect entry_problem(entry_header + `b, "tea, green", 0, 0, 1, 1, "1" `) == "accepted"
+  expect entry_problem(entry_header.replace("label", ` "label" `)) == "accepted"
+}
+
+test "columns that are ignored may share a name" {
+  expect entry_problem("id,{entry_header.trim()},id\n7,b,milk,0,0,1,1,1,8") == "accepted"
+}
+
 test "a bad line is refused by its number" {
   for (line, problem) in [
     ("d,milk,0,0,1,1,1", "the contest has no such scene"),
