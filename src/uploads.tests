@@ -38,6 +38,64 @@ test "columns that are ignored may share a name" {
   expect entry_problem("id,{entry_header.trim()},id\n7,b,milk,0,0,1,1,1,8") == "accepted"
 }
 
+// How a column's cells are written.
+type Padding = Int where 0 <= it <= 2
+data Style { is_quoted: Bool, before: Padding, after: Padding }
+
+fn Style.write(self, cell: Str) -> Text {
+  needs_quotes = cell.has(',') or cell.has('"')
+  written = if @is_quoted or needs_quotes {
+    `"` + cell.replace(`"`, `""`) + `"`
+  } else {
+    Text(cell)
+  }
+
+  " ".repeat(@before) + written + " ".repeat(@after)
+}
+
+table Extra | heading: Str | cell: Str {
+  unnamed   | ""           | ""
+  id        | "id"         | "7"
+  note      | "note"       | `12", "big"`
+}
+
+type Extras = List<(Extra, Style)> where it.size <= 43
+
+test "a box is read back as it was written, in any layout that's allowed" (
+  box: Rect,
+  confidence: Confidence,
+  is_tea: Bool,
+  styles: [Style; 7],
+  extras: Extras,
+  ends_in_cr: Bool,
+  seed: u64,
+) {
+  label: u16 = if is_tea { 1 } else { 0 }
+  cells: List<(Text, Text)> = [
+    ("scene", "c"),
+    ("label", bins().labels[label]),
+    ("left", "{Pixels.units(box.left)}"),
+    ("top", "{Pixels.units(box.top)}"),
+    ("right", "{Pixels.units(box.right)}"),
+    ("bottom", "{Pixels.units(box.bottom)}"),
+    ("confidence", "{Billionths.units(confidence)}"),
+  ]
+
+  var columns =
+    extras.map(((extra, style)) => (style.write(extra.heading), style.write(extra.cell)))
+  for at, (name, value) in cells {
+    columns.push((styles[at].write(name), styles[at].write(value)))
+  }
+
+  var rng = random.new(seed)
+  rng.shuffle(edit columns)
+
+  end = if ends_in_cr { "\r\n" } else { "\n" }
+  file = "{columns.map(it => it.0).join(",")}{end}{columns.map(it => it.1).join(",")}{end}"
+  expect read_entry(file, bins()) == [Prediction { confidence, scene: 2, label, box }]
+  expect read_listed(file, bins()) == [Listed { scene: 2, item: Item { label, box } }]
+}
+
 test "a bad line is refused by its number" {
   for (line, problem) in [
     ("d,milk,0,0,1,1,1", "the contest has no such scene"),
