@@ -187,16 +187,16 @@ fn cut_header(file: [u8]) -> Sheet {
 }
 
 fn column_names(header: Str, needed: [Literal]) -> List<Text> {
-  var reader = csv.named_reader(header.trim_suffix("\r"), ',', max_columns) catch e {
-    fail BadLine.not_csv(e.kind)
+  names = split_cells(header).map(name => Text(name.trim()))
+  if needed.any(column => names.count(name => name == column) > 1) {
+    fail BadLine.not_csv(:duplicate_column)
   }
 
-  reader.rename_columns(name => Text(name.trim())) catch e { fail BadLine.not_csv(e.kind) }
   for column in needed {
-    if not reader.names.any(name => name == column) { fail BadLine.missing_column(column) }
+    if not names.any(name => name == column) { fail BadLine.missing_column(column) }
   }
 
-  reader.names
+  names
 }
 
 fn filled_lines(sheet: Sheet) -> List<NumberedLine> {
@@ -236,11 +236,17 @@ fn read_item(row: Row, catalog: Catalog) -> Listed {
 }
 
 fn read_row(line: Str, names: [Text]) -> Row {
-  var reader = csv.reader_with_blank_lines(line.trim_suffix("\r"), ',')
+  cells = split_cells(line)
+  if cells.size != names.size { fail BadLine.not_csv(:wrong_cell_count) }
+  Row { names, cells }
+}
+
+fn split_cells(line: Str) -> List<Text> {
+  strict = csv.repair(line.trim_suffix("\r"), ',', csv.Leniency { trim_around_quotes: true })
+  var reader = csv.reader_with_blank_lines(strict, ',')
   reader.max_cells = max_columns
   _ = reader.next() catch e { fail BadLine.not_csv(e.kind) }
-  if reader.row.size != names.size { fail BadLine.not_csv(:wrong_cell_count) }
-  Row { names, cells: reader.row }
+  reader.row
 }
 
 fn cell(row: Row, column: Literal) -> Str {
