@@ -154,6 +154,12 @@ fn main() {
     panic("an entry with too many boxes wasn't refused")
   }
 
+  // A few needless copies of this line would be more memory than a request may have.
+  long_line = "scene,label,left,top,right,bottom,confidence,{"x".repeat((64 << 20) - 100)}"
+  if ann.send("/contests/{id}/entries", upload("POST", long_line)).status() != some(201) {
+    panic("an entry that's all one line wasn't accepted")
+  }
+
   // It's killed while it's scoring, so the answers, the entry and the job all come from the disk.
   _ = olga.post("/contests/{id}/close", :empty)
   _ = exec.stop(server, :kill, 0s)
