@@ -70,6 +70,14 @@ pub fn add_entry(edit state: State, tx: Tx, id: Str, scored: Scored) -> Receipt 
         == (old state).vendors.row((id, tx.user_id))?.chosen
   }
 
+  // The receipt shows the vendor's public score, rounded, and never this entry's exact one.
+  claim if succeeds {
+    state.vendors.row((id, tx.user_id))?.standing is some(held)
+      and state.contests.row(id) is some(terms)
+      and result.public_score == held.shown(terms.step)
+      and result.moved_public_score == (held.entry == result.number)
+  }
+
   contest = state.contest(id)
   contest.check_phase(:open)
   var vendor = find_vendor(state, id, tx.user_id)
@@ -104,6 +112,30 @@ fn list(caller: SignedIn<Text>, request: Request, id: Str) -> OwnEntries {
 }
 
 pub fn own_entries(state: State, id: Str, user_id: Str) -> OwnEntries {
+  // Each line is an entry of the caller's own, and none of theirs is left out.
+  claim if succeeds {
+    every line in result.entries {
+      state.entries.row((id, user_id, line.number)) is some(own)
+        and (line.received_at, line.box_count) == (own.received_at, own.box_count)
+    }
+  }
+
+  claim if succeeds {
+    every number: Int {
+      if state.entries.row((id, user_id, number)) is not none {
+        any line in result.entries { line.number == number }
+      }
+    }
+  }
+
+  // So are the choice and the score, which is no finer than the leaderboard's.
+  claim if succeeds {
+    state.vendors.row((id, user_id)) is some(own)
+      and state.contests.row(id) is some(contest)
+      and result.entry_to_rank == own.entry_to_rank()
+      and result.public_score == own.standing.map(it => it.shown(contest.step))
+  }
+
   (vendor, step) = (find_vendor(state, id, user_id), state.contest(id).step)
   rows = state.entries.all().under((id, user_id)).to_list()
   OwnEntries {

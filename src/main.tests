@@ -222,6 +222,21 @@ test "an entry needs an admitted vendor, an open contest and a valid file" {
   })
 }
 
+test "rivals in one contest each see only their own entries" {
+  with_server(() => {
+    (ann, bo) = (sign_up("ann"), sign_up("bo"))
+    contest = open_contest(log_in("olga"), ["ann", "bo"])
+    for (vendor, found) in [(ann, 1), (bo, 2), (ann, 3)] {
+      expect enter(vendor, contest, finding(found, 0)).status() == 201
+    }
+
+    (anns, bos) = (ann.get("{contest}/entries"), bo.get("{contest}/entries"))
+    expect anns.int_at("entries.size") == 2 and bos.int_at("entries.size") == 1
+    expect anns.int_at("entries.0.box_count") == 1 and bos.int_at("entries.0.box_count") == 2
+    expect anns.int_at("entry_to_rank") == 2 and bos.int_at("entry_to_rank") == 1
+  })
+}
+
 test "a vendor has 100 entries, and no more" {
   with_server(() => {
     ann = sign_up("ann")
