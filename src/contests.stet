@@ -64,6 +64,9 @@ fn set_answers(organizer: Staff<Text>, request: Request, id: Str, file: http.Bod
 }
 
 pub fn replace_answers(edit state: State, id: Str, answers: Halves) {
+  // Both halves are replaced, so nobody is scored on answers that the organizer has corrected.
+  claim if succeeds { state.has_answers(id, answers) }
+
   state.contest(id).check_phase(:draft)
   state.set_answers(id, answers)
 }

@@ -322,6 +322,21 @@ test "closing ranks each vendor's chosen entry on the private scenes alone" {
   })
 }
 
+test "entries are scored on the last answers that were accepted" {
+  with_server(() => {
+    (olga, ann) = (log_in("olga"), sign_up("ann"))
+    contest = draft_contest(olga)
+    files = [answers.replace(",0,", ",9,"), Text(answers), answers.replace("tea", "rice")]
+    expect files.map(file => olga.put("{contest}/answers", file, :text).status()) == [204, 204, 400]
+    expect admit(olga, contest, "ann").status() == 201
+    expect olga.post("{contest}/open", "").status() == 200
+
+    expect enter(ann, contest, finding(3, 1)).json_at("public_score") == "0.750000"
+    expect olga.post("{contest}/close", "").status() == 202
+    expect final_places(contest) == "1 ann 0.500000"
+  })
+}
+
 test "a closed contest takes nothing more, but a retry of an entry gets its receipt" {
   with_server(() => {
     (olga, ann, _) = (log_in("olga"), sign_up("ann"), sign_up("bo"))

@@ -65,6 +65,10 @@ pub fn State.set_answers(edit self, id: Str, answers: Halves) {
   @private_answers.put(id, answers.private)
 }
 
+pub spec fn State.has_answers(self, id: Str, answers: Halves) -> Bool {
+  @public_answers.row(id) == answers.public and @private_answers.row(id) == answers.private
+}
+
 // Whether these answers have none but the contest's public scenes, or none but its private ones.
 fn State.is_one_half(self, id: Str, answers: Frozen<Answers>?, is_public: Bool) -> Bool {
   half = answers else return true
