@@ -109,6 +109,18 @@ test "anyone can read a contest's terms, but not which scenes are public" {
   })
 }
 
+test "the pages list each contest once" {
+  with_server(() => {
+    olga = log_in("olga")
+    ids = List.filled_by(3, _ => olga.post("/contests", terms).text_at("id"))
+    first = anonymous().get("/contests?limit=2")
+    last = anonymous().get("/contests?limit=2&from={first.text_at("next")}")
+    expect first.int_at("contests.size") == 2 and last.int_at("contests.size") == 1
+    expect [0, 1].map(at => first.text_at("contests.{at}.id")) == ids[..2]
+    expect last.text_at("contests.0.id") == ids[2] and last.json_at("next") == "null"
+  })
+}
+
 test "terms that make no sense are refused" {
   with_server(() => {
     olga = log_in("olga")
