@@ -59,6 +59,11 @@ pub fn public_test(state: State, id: Str, user_id: Str) -> PublicTest {
 }
 
 fn read_and_score(given: PublicTest, file: [u8]) -> Scored {
+  // The boxes that are scored are all of the file's, duplicates included.
+  claim if succeeds {
+    result.predictions.value == uploads.read_entry(file, given.catalog)
+  }
+
   Scored(given.answers, Frozen.of(uploads.read_entry(file, given.catalog)), given.least)
 }
 

@@ -64,6 +64,19 @@ pub fn target(answers: Answers, prediction: Prediction, least: MinOverlap) -> It
   (prediction.scene, try closest_item(items, prediction, least))
 }
 
+// A prediction is aimed at an item whenever one in its scene fits, and none that fits is closer.
+pub proof fn target_is_closest(answers: Answers, prediction: Prediction, least: MinOverlap) {
+  claim if answers.scenes.get(prediction.scene) is some(items) {
+    every item in items {
+      if fits(item, prediction, least) {
+        target(answers, prediction, least) is some((_, at))
+          and at < items.size
+          and not is_closer(item, items[at], prediction)
+      }
+    }
+  }
+}
+
 // Keeps each target only where it first appears.
 fn without_duplicates(targets: [ItemId?]) -> List<ItemId?> {
   claim result.size == targets.size

@@ -175,6 +175,14 @@ fn cut_header(file: [u8]) -> Sheet {
     result.header == file.cut('\n').0 and result.body == (file.cut('\n').1 else [])
   }
 
+  // All that's skipped is a byte-order mark, and then blank space.
+  claim if succeeds {
+    file.utf8() is some(whole)
+      and whole.trim_prefix("\u{feff}").trim_start().cut('\n') is (first, rest)
+      and result.header == first
+      and result.body == (rest else "")
+  }
+
   text =
     (file.utf8() else fail error.bad_request("the file isn't UTF-8 text")).trim_prefix("\u{feff}")
   from_header = text.trim_start()
