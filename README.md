@@ -66,7 +66,7 @@ header. `GET /healthz` says that the server is up.
 A CSV file's first line names its columns, as above, and each other line is one box. Boxes are in
 pixels, from -100,000 to 100,000, and confidences are from 0 to 1. A file can have 64 MiB and
 500,000 boxes, with 1,000 in a scene. A contest can have 20,000 scenes, 20,000 labels and 1,000
-vendors, and a vendor 100 entries in it.
+vendors, and a vendor 100 entries in it. A contest's terms have to fit in 8 MiB of JSON.
 
 Files take turns to be scored: four of 8 MiB or more at once, and only one from each caller. Smaller
 ones count by their size. One that has waited four minutes gets 503 `busy`, and can be sent again.
@@ -86,6 +86,7 @@ The proofs are about calls that return, and trust sign-in and the store's librar
 stored data cover every change by any route or job, but don't look again at rows already saved.
 
 **Matching and scoring.** Proved:
+- A prediction is aimed at an item whenever one fits it, and none that fits overlaps it more.
 - No item is credited to two predictions, and a repeated box is a false alarm. An item that any
   prediction is aimed at is credited, and to the most confident of them.
 - The score is step 3's average precision, with each precision cut to twelve places. Every
@@ -102,7 +103,8 @@ only tested.
 
 **The private answers.** Proved:
 - The public half of an upload has just the items on the lines for public scenes, and the private
-  half just the others. Neither of the stored tables is ever given a scene of the other kind.
+  half just the others. Neither of the stored tables is ever given a scene of the other kind, and
+  saving answers replaces both halves.
 - Two servers that differ only in their private answers give the same replies and refusals to any
   run of these: listing or showing contests, vendors, entries, the leaderboard or the ranking;
   saving answers; opening; admitting; entering; and choosing.
@@ -118,7 +120,9 @@ organizer whose own file of answers is refused is told why, even if that's a pri
   score of that entry's saved boxes on its contest's public answers and at its `min_overlap`. So it
   never goes down.
 - The leaderboard lists each vendor who has one, with it rounded down, in order and with the right
-  rank.
+  rank. An entry's receipt has that same rounded score.
+- A vendor's own list has all of their entries and nobody else's, their entry to rank and their
+  rounded score.
 
 **The final ranking.** Proved:
 - A vendor can choose any entry of their own while the contest is open, and no other. That choice is
@@ -130,8 +134,8 @@ organizer whose own file of answers is refused is told why, even if that's a pri
 
 Scoring is too slow for a write, so it's done beforehand. The proofs about saved scores rest on a
 check in each such write, that what was scored is what's stored. That a valid entry is accepted,
-that its saved boxes are those in the request, that every finalist is scored in the end, and that
-ties are listed by name, are only tested.
+that a handler passes on the request's own file and caller, that every finalist is scored in the
+end, and that ties are listed by name, are only tested.
 
 **What stays fixed.** Proved:
 - No route or job changes a contest's terms, reopens it, changes its answers after it opens, renames
@@ -142,6 +146,6 @@ ties are listed by name, are only tested.
 **Checked on every write:** only an organizer sets up or runs a contest, or admits a vendor.
 
 **Also only tested:**
-- That no vendor sees another's entries.
+- That no other route shows a vendor another's entries.
 - That entries and the ranking survive crashes, a failing disk and races with closing.
-- The largest contest, on the built server.
+- The largest contest, and a rush of 40 entries of 500,000 boxes, on the built server in 1.5 GB.

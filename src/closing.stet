@@ -1,5 +1,5 @@
 // Closes a contest, and ranks each vendor's chosen entry on the private scenes. Nothing is scored
-// on those any earlier, so not even the time that a reply takes can depend on their answers.
+// on those any earlier, so that the time that an entry takes doesn't give away their answers.
 import cores
 import error
 import json { Json }
