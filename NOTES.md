@@ -1,46 +1,47 @@
 # Notes
 
 ## Open questions
-SPEC.md is a short brief, so these were decided here. The owner may want another answer.
-
-- **Is precision taken over all labels together, or for each label and then averaged?** Together.
-  Every item then weighs the same, and a guess at a label that's in no scene is a false alarm. An
-  average by label, as in COCO's mAP, would ignore that guess.
-- **May a prediction take its second-best item, if its best is taken?** No, it's a duplicate.
-  Otherwise a repeated box would score twice wherever two like items overlap in a bin.
-- **What is a clear improvement?** A gain of at least the contest's step over the entry that last
-  moved the vendor's public score. The step is 0.01 unless the organizer sets another.
-- **Who may enter?** Only the accounts that the organizer admits to a contest. Otherwise one vendor
-  could probe the public scenes, and be ranked, under many names. An admission can't be undone.
-- **When is closing?** When the organizer says so. There's no deadline that closes a contest.
-- **What if a vendor never chooses an entry?** The one that holds their public score is ranked.
-- **Should every duplicate cost something?** No. As always in average precision, a false alarm costs
-  nothing if it's less confident than every prediction that found an item. So an entry with 999 such
-  duplicates can score 1. Charging for them would take another measure, such as F1.
-- **Does an entry count if it arrived before closing, but wasn't saved yet?** No, whether it was
-  being uploaded, waiting its turn or being scored. In a rush that can be minutes. Closing could
-  wait for those instead.
-- **May the organizer be told what's wrong with a private scene's answers?** Yes, when their own
-  file is refused, though SPEC.md makes no exception. Otherwise they couldn't mend it.
-- **Are nine places enough for a confidence?** Yes. But 0.9999999999 and 0.9999999998 then tie,
-  which can lower the score of a detector that's almost always certain. Floats would keep their order.
-- **What if a password is lost or leaked?** No route changes or resets one, even an organizer's. Nor
-  does anything stop a name that looks like another vendor's, so copy each from its owner to admit it.
-- **How much may be stored?** There's no limit but each vendor's 100 entries, and none is removed.
-  The largest take several MB each, so a full contest could need hundreds of GB.
+- **May a closed contest's private scenes be used again in another?** Nothing stops it, but they're
+  no longer wholly secret. A report tells a vendor how many items each label has, and asking at many
+  overlaps tells them how close their boxes were. Rule 2 is kept for each contest by itself.
+- **Should a comparison say when there are too few scenes for a verdict?** It doesn't. If fewer than
+  nine groups have an item, it's `unclear` however large the lead.
 
 ## Rules that must always hold
 1. A true item is credited to at most one of my predictions, and a duplicate is a false alarm.
-2. Nothing that anyone is shown before closing depends on the private scenes' answers.
-3. Reordering the lines of my entry never changes its score.
+2. Nothing that anyone is shown before closing depends on the private scenes' answers. That goes for
+   reports and comparisons too, even an organizer's.
+3. Reordering the lines of my entry never changes its score, its report or a comparison.
 4. My public score is that of an entry that I sent. It moves only on a clear improvement, and never
    goes down.
 5. I'm ranked on the entry that I chose, and on the private scenes alone.
 6. The terms and the answers don't change once a contest opens, and no entry, choice or score
    changes once it closes.
-7. Nobody else can see my entries, send one in my name or choose for me.
+7. Nobody else can see my entries, send one in my name or choose for me. Only an organizer and I can
+   see my report, and only an organizer a comparison.
+8. A report adds up. Each kept prediction is counted exactly once, no label has more found than it
+   has items, the rows sum to the totals, and what's kept reaches the precision that I asked for.
+9. At the contest's own overlap, my report's score is my score in the ranking. Asking never changes
+   that ranking.
 
 ## Other rules
+- Precision is taken over all labels together, and not averaged by label. Every item weighs the
+  same, and a guess at a label that's in no scene is a false alarm.
+- A prediction whose best item is taken is a duplicate. It never takes its second best.
+- A clear improvement is a gain of at least the contest's step over the entry that last moved the
+  vendor's public score. The step is 0.01 unless the organizer sets another.
+- Only the accounts that the organizer admits to a contest may enter. An admission can't be undone.
+- A contest closes when the organizer says so. It has no deadline.
+- If a vendor never chooses an entry, the one that holds their public score is ranked.
+- A false alarm, even a duplicate, costs nothing if it's less confident than every prediction that
+  found an item.
+- An entry that isn't saved by closing doesn't count, whether it was being uploaded, waiting its
+  turn or being scored.
+- An organizer whose own file of answers is refused is told why, even for a private scene's line.
+- Confidences that are the same to nine places tie.
+- No route changes or resets a password, even an organizer's. Nothing stops a name that looks like
+  another vendor's, so copy each from its owner to admit it.
+- Only each vendor's 100 entries limit what's stored, and none is removed.
 - Coordinates are rounded to a hundredth of a pixel, and confidences to nine places. A box that then
   has no width or no height is refused.
 - One bad line refuses a whole file, with its line number. A refused entry uses none of the 100.
@@ -62,3 +63,9 @@ SPEC.md is a short brief, so these were decided here. The owner may want another
 - A draft's terms are public too. They can't be edited, and a contest or an account can't be
   deleted.
 - No route ever returns the answers, or an entry's boxes, even after closing.
+- A report or a comparison is refused with the first of these that applies: 401, 403, 400, 409, and
+  404 for a name. So a vendor who names a rival gets 403 even with a bad `precision`, and so does an
+  account that asks for its own report in a contest that hasn't admitted it.
+- A report on a contest that doesn't exist gets 404, for anyone who's signed in.
+- An empty `vendor`, `against`, `precision` or `overlap` gets 400. A reply spells a vendor's name as
+  the ranking does.
