@@ -18,7 +18,8 @@ pub fn score(answers: Answers, predictions: [Prediction], least: MinOverlap) -> 
     answers.item_count(),
   )
 
-  score_ranked(answers, rank(answers, predictions), least)
+  ranked = rank(answers, predictions)
+  score_matches(ranked, match_items(answers, ranked, least), answers.item_count())
 }
 
 // Reordering an entry's predictions never changes its score.
@@ -65,7 +66,7 @@ pub proof fn equal_answers_score_alike(
 }
 
 // Puts the most confident first. It sorts by every field, so nothing is left of the entry's order.
-fn rank(answers: Answers, predictions: [Prediction]) -> List<Prediction> {
+pub fn rank(answers: Answers, predictions: [Prediction]) -> List<Prediction> {
   claim is_ranked(result)
 
   // No prediction for these scenes is dropped, not even a duplicate.
@@ -74,10 +75,10 @@ fn rank(answers: Answers, predictions: [Prediction]) -> List<Prediction> {
   predictions.filter(line => answers.scenes.has(line.scene)).sorted().reversed()
 }
 
-fn score_ranked(answers: Answers, ranked: [Prediction], least: MinOverlap) -> Score {
-  proved require is_ranked(ranked)
+pub fn score_matches(ranked: [Prediction], matches: [ItemId?], item_count: Int) -> Score {
+  proved require is_ranked(ranked) and matches.size == ranked.size
 
-  mean(sum_of_precisions(ranked, match_items(answers, ranked, least)), answers.item_count())
+  mean(sum_of_precisions(ranked, matches), item_count)
 }
 
 // Each item that's found earns the best precision at its level of confidence or any lower one.
