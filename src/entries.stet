@@ -24,7 +24,7 @@ pub fn add_routes(edit router: http.Router<Text>) {
   router.with(uploads.route_options, group => group.write("POST /contests/:id/entries", submit))
 }
 
-fn find_vendor(state: State, id: Str, user_id: Str) -> Vendor {
+pub fn find_vendor(state: State, id: Str, user_id: Str) -> Vendor {
   _ = state.contest(id)
   state.vendors.get((id, user_id))
     else fail error.forbidden("the organizer hasn't admitted you", code: "not_a_vendor")

@@ -16,12 +16,17 @@ import ./contests
 import ./entries
 import ./leaderboard
 import ./privacy
+import ./reports
 import ./state { database, organizer_role }
 import ./vendors
 
 // `unsealed_answers` is the only way to read the private answers, and only the final scoring calls
-// it.
-claim never uses state.State.unsealed_answers except [closing.score_finalist, closing.save]
+// it, and the lookup of a ranked entry for a report.
+claim never uses state.State.unsealed_answers except [
+  closing.score_finalist,
+  closing.save,
+  reports.ranked_entry,
+]
 
 fn add_routes(edit router: http.Router<Text>) {
   accounts.add_routes(edit router)
@@ -30,6 +35,7 @@ fn add_routes(edit router: http.Router<Text>) {
   entries.add_routes(edit router)
   leaderboard.add_routes(edit router)
   closing.add_routes(edit router)
+  reports.add_routes(edit router)
   router.health("/healthz", () => true)
 }
 

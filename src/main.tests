@@ -49,9 +49,12 @@ fn admit(organizer: TestClient, contest: Str, name: Str) -> Reply {
 
 // The vendors must have signed up.
 fn open_contest(organizer: TestClient, vendors: [Str], setting: Str = "") -> Text {
-  id = organizer.post("/contests", terms.replace("}", "{setting}}")).text_at("id")
-  contest = "/contests/{id}"
-  expect organizer.put("{contest}/answers", answers, :text).status() == 204
+  open_with(organizer, terms.replace("}", "{setting}}"), answers, vendors)
+}
+
+fn open_with(organizer: TestClient, own_terms: Str, own_answers: Str, vendors: [Str]) -> Text {
+  contest = "/contests/{organizer.post("/contests", own_terms).text_at("id")}"
+  expect organizer.put("{contest}/answers", own_answers, :text).status() == 204
   for name in vendors { expect admit(organizer, contest, name).status() == 201 }
   expect organizer.post("{contest}/open", "").status() == 200
   contest
@@ -212,6 +215,7 @@ test "a contest's own overlap decides what's a match, before and after closing" 
       expect enter(ann, contests[at], loose).json_at("public_score") == public
       expect olga.post("{contests[at]}/close", "").status() == 202
       expect final_places(contests[at]) == "1 ann {private}"
+      expect ann.get("{contests[at]}/report?vendor=ann").json_at("score") == private
     }
   })
 }
@@ -462,7 +466,7 @@ fn shown_before_closing(
   replies.append(refusals)
 
   for viewer in [olga, ann, anonymous()] {
-    for path in ["", "/vendors", "/entries", "/leaderboard", "/ranking"] {
+    for path in ["", "/vendors", "/entries", "/leaderboard", "/ranking", "/report?vendor=ann"] {
       replies.push(viewer.get("{contest}{path}"))
     }
   }
@@ -701,6 +705,193 @@ test "whatever fails at closing, the ranking is shown whole or not at all" {
   })
 }
 
+const grocery_terms = """
+  \{"title":"Groceries","public_scenes":["p"],"private_scenes":["a","b"],
+  "labels":["tea","milk","jam","egg"]}
+  """
+
+const grocery_answers = """
+  scene,label,left,top,right,bottom
+  p,milk,0,0,10,10
+  a,milk,0,0,10,10
+  a,tea,20,0,30,10
+  b,milk,0,0,10,10
+  b,egg,20,0,30,10
+  """
+
+const anns_groceries = """
+  scene,label,left,top,right,bottom,confidence
+  p,milk,0,0,10,10,0.95
+  a,milk,0,0,10,10,0.9
+  a,milk,0,0,10,10,0.8
+  a,milk,20,0,30,10,0.7
+  b,egg,26,0,36,10,0.6
+  b,jam,50,0,60,10,0.5
+  b,milk,0,0,10,6,0.4
+  a,tea,20,0,30,10,0.4
+  b,tea,50,0,60,10,0.1
+  """
+
+const bobs_groceries = """
+  scene,label,left,top,right,bottom,confidence
+  a,milk,0,0,10,10,0.9
+  b,jam,50,0,60,10,0.9
+  """
+
+data Groceries { contest: Text, olga: TestClient, ann: TestClient, cyd: TestClient }
+
+// An open contest in which Ann has sent one entry, Bob has chosen his second, and Cyd has sent
+// none.
+fn Groceries.new(anns_entry: Str = anns_groceries) -> Groceries {
+  (olga, ann, bob, cyd) = (log_in("olga"), sign_up("ann"), sign_up("bob"), sign_up("cyd"))
+  contest = open_with(olga, grocery_terms, grocery_answers, ["ann", "bob", "cyd"])
+  expect enter(ann, contest, anns_entry).status() == 201
+  for file in [anns_groceries, bobs_groceries] { expect enter(bob, contest, file).status() == 201 }
+  expect choose(bob, contest, 2).status() == 204
+  Groceries { contest, olga, ann, cyd }
+}
+
+fn finish(organizer: TestClient, contest: Str) {
+  expect organizer.post("{contest}/close", "").status() == 202
+  _ = final_places(contest)
+}
+
+fn counts_at(report: Reply, path: Str) -> Text {
+  columns = ["items", "found", "duplicate", "wrong_label", "loose", "stray"]
+  "({columns.map(column => report.json_at("{path}.{column}")).join(",")})"
+}
+
+fn headline_of(report: Reply) -> Text {
+  "score {report.json_at("score")}, cutoff {report.json_at("cutoff")}, "
+    + "{counts_at(report, "totals")}, {report.int_at("labels_never_found")} never found"
+}
+
+fn rows_in(report: Reply) -> Text {
+  List
+    .filled_by(report.int_at("labels.size"), at => {
+      "{report.text_at("labels.{at}.label")} {counts_at(report, "labels.{at}")}"
+    })
+    .join(", ")
+}
+
+test "an organizer and the vendor get the same report, whatever the name's case, after a restart" {
+  with_server(() => {
+    Groceries { contest, olga, ann, .. } = Groceries()
+    finish(olga, contest)
+    kill()
+    start([])
+
+    report = olga.get("{contest}/report?vendor=ann")
+    expect report.body.starts_with(`{"vendor":"ann","entry":1,"precision":0.900,"overlap":0.50,`)
+    expect headline_of(report) == "score 0.464286, cutoff 0.900000000, (4,1,0,0,0,0), 2 never found"
+    expect rows_in(report) == "egg (1,0,0,0,0,0), milk (2,1,0,0,0,0), tea (1,0,0,0,0,0)"
+    for asker in [olga, ann] {
+      for name in ["ann", "ANN"] {
+        expect asker.get("{contest}/report?vendor={name}").body == report.body
+      }
+    }
+  })
+}
+
+test "a report's cutoff follows the precision, with the entry's lines in either order" {
+  lines = anns_groceries.lines()
+  file = each(Text(anns_groceries), "{lines[0]}\n{lines[1..].reversed().join("\n")}")
+  with_server(() => {
+    Groceries { contest, olga, .. } = Groceries(file)
+    finish(olga, contest)
+    path = "{contest}/report?vendor=ann&precision="
+    report = olga.get("{path}0.428")
+    expect headline_of(report) == "score 0.464286, cutoff 0.400000000, (4,3,1,1,1,1), 1 never found"
+    expect rows_in(report)
+      == "egg (1,0,0,0,1,0), jam (0,0,0,0,0,1), milk (2,2,1,1,0,0), tea (1,1,0,0,0,0)"
+    for low in ["0.001", "0.3"] {
+      expect olga.get("{path}{low}").json_at("cutoff") == "0.400000000"
+    }
+
+    for high in ["0.429", "1"] {
+      expect olga.get("{path}{high}").json_at("cutoff") == "0.900000000"
+    }
+  })
+}
+
+test "an overlap applies to that report alone" {
+  with_server(() => {
+    Groceries { contest, olga, .. } = Groceries()
+    finish(olga, contest)
+    report = olga.get("{contest}/report?vendor=ann&precision=0.25&overlap=0.75")
+    expect report.json_at("overlap") == "0.75" and report.json_at("precision") == "0.250"
+    expect headline_of(report) == "score 0.321429, cutoff 0.400000000, (4,2,1,1,2,1), 1 never found"
+    expect rows_in(report)
+      == "egg (1,0,0,0,1,0), milk (2,1,1,1,1,0), jam (0,0,0,0,0,1), tea (1,1,0,0,0,0)"
+    expect final_places(contest) == "1 ann 0.464286, 2 bob 0.125000"
+    expect olga.get("{contest}/report?vendor=ann").json_at("score") == "0.464286"
+  })
+}
+
+test "a report is of the chosen entry, and keeps nothing if no level reaches the precision" {
+  with_server(() => {
+    Groceries { contest, olga, .. } = Groceries()
+    finish(olga, contest)
+    strict = olga.get("{contest}/report?vendor=bob")
+    expect strict.int_at("entry") == 2
+    expect headline_of(strict) == "score 0.125000, cutoff null, (4,0,0,0,0,0), 3 never found"
+    expect rows_in(strict) == "milk (2,0,0,0,0,0), egg (1,0,0,0,0,0), tea (1,0,0,0,0,0)"
+
+    eased = olga.get("{contest}/report?vendor=bob&precision=0.5")
+    expect headline_of(eased) == "score 0.125000, cutoff 0.900000000, (4,1,0,0,0,1), 2 never found"
+    expect rows_in(eased)
+      == "egg (1,0,0,0,0,0), milk (2,1,0,0,0,0), tea (1,0,0,0,0,0), jam (0,0,0,0,0,1)"
+  })
+}
+
+test "only an organizer or the vendor may ask for a report, before or after closing" {
+  is_closed = each(false, true)
+  with_server(() => {
+    Groceries { contest, olga, ann, .. } = Groceries()
+    if is_closed { finish(olga, contest) }
+    for query in ["bob", "cyd", "olga", "nobody", "bob&precision=0"] {
+      expect ann.get("{contest}/report?vendor={query}").status() == 403
+    }
+
+    outsider = sign_up("dee")
+    for query in ["?vendor=ann", "?vendor=dee", ""] {
+      expect outsider.get("{contest}/report{query}").status() == 403
+      expect anonymous().get("{contest}/report{query}").status() == 401
+    }
+  })
+}
+
+test "a report's bad parameters are refused, before or after closing" {
+  is_closed = each(false, true)
+  with_server(() => {
+    Groceries { contest, olga, ann, .. } = Groceries()
+    if is_closed { finish(olga, contest) }
+    queries = ["0", "0.9995", "1.001", "high", ""].map(it => "?vendor=ann&precision={it}")
+      + ["0", "0.505", "1.01", ""].map(it => "?vendor=ann&overlap={it}")
+      + ["", "?vendor=", "?vendor=ann&vendor=bob"]
+    for asker in [olga, ann] {
+      for query in queries { expect asker.get("{contest}/report{query}").status() == 400 }
+    }
+  })
+}
+
+test "a report needs the ranking, and a vendor who's in it" {
+  with_server(() => {
+    Groceries { contest, olga, ann, cyd } = Groceries()
+    unranked = [(olga, "cyd"), (cyd, "cyd"), (olga, "olga"), (olga, "nobody")]
+    for (asker, name) in unranked[..] + [(olga, "ann"), (ann, "ann")] {
+      refusal = asker.get("{contest}/report?vendor={name}")
+      expect refusal.status() == 409 and refusal.text_at("error") == "wrong_phase"
+    }
+
+    finish(olga, contest)
+    for (asker, name) in unranked {
+      expect asker.get("{contest}/report?vendor={name}").status() == 404
+      expect asker.get("/contests/other/report?vendor={name}").status() == 404
+    }
+  })
+}
+
 // Each vendor has a contest of their own, which no other vendor has been admitted to.
 fn set_up_vendor(name: Str) -> Customer {
   (olga, vendor) = (log_in("olga"), sign_up(name))
@@ -712,6 +903,7 @@ fn set_up_vendor(name: Str) -> Customer {
 
   expect olga.post("{finished}/close", "").status() == 202
   _ = final_places(finished)
+  expect vendor.get("{finished}/report?vendor={name}").status() == 200
   spare = log_in(name)
   Customer {
     people: [vendor],

@@ -29,7 +29,7 @@ pub type State {
   pub vendors: store.Table<VendorKey, Vendor> = store.Table(),
   pub entries: store.Table<EntryKey, Entry> = store.Table(),
 
-  // These are large, and are only read again at closing.
+  // These are large, and are only read again after closing.
   pub predictions: store.Table<EntryKey, Frozen<List<Prediction>>, store.OnDisk> = store.Table(),
 
   pub final_scores: store.Table<VendorKey, Score> = store.Table(),

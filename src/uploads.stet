@@ -25,7 +25,7 @@ const item_columns: List<Literal> = ["scene", "label", "left", "top", "right", "
 const entry_columns: List<Literal> = item_columns + ["confidence"]
 
 type Pixels = Decimal(2)
-type Billionths = Decimal(9)
+pub type Billionths = Decimal(9)
 
 // A file that has been cut after the line that names its columns.
 data Sheet { header: Str, header_number: Size, body: Str }

@@ -1,0 +1,114 @@
+// The routes that explain the final ranking. They work out each reply afresh, and save nothing.
+import error
+import format { Flat }
+import json { Json }
+import server/http { Later, MaybeStaff, Request }
+import server/verbs { Verbs }
+import ./boxes { MinOverlap }
+import ./breakdown { Breakdown, Counts }
+import ./closing
+import ./cutoff { Precision }
+import ./entries
+import ./ladder { EntryNumber }
+import ./matching { Answers, Prediction }
+import ./scoring { Score }
+import ./state { State, database }
+import ./uploads { Billionths }
+
+pub fn add_routes(edit router: http.Router<Text>) {
+  router.with(http.Options { cpu: 60s, time_limit: 5m }, group => {
+    group.read("GET /contests/:id/report", show_report)
+  })
+}
+
+fn account_id(name: Str) -> Text? { database.members().by_name(name)?.id }
+
+// The entry that a vendor was ranked on, and the answers that it was scored against.
+data RankedEntry {
+  vendor: Text,
+  number: EntryNumber,
+  predictions: Frozen<List<Prediction>>,
+  answers: Frozen<Answers>,
+}
+
+fn ranked_entry(state: State, id: Str, account: Text?) -> RankedEntry {
+  _ = closing.ranking(state, id)
+  vendor_id = account else fail not_ranked()
+  vendor = state.vendors.get((id, vendor_id)) else fail not_ranked()
+  number = vendor.entry_to_rank() else fail not_ranked()
+  RankedEntry {
+    vendor: vendor.name,
+    number,
+    predictions: state.predictions.get((id, vendor_id, number))
+      else panic("an entry is never removed"),
+    answers: state.unsealed_answers(id) else panic("a contest that has a ranking has closed"),
+  }
+}
+
+fn not_ranked() -> error.Error { error.not_found("no vendor of that name is ranked") }
+
+type VendorName = Text where not it.is_empty(), "can't be empty"
+data Subject is http.Query { vendor: VendorName }
+
+pub data ReportOptions { precision: Precision = 0.9, overlap: MinOverlap? }
+ReportOptions is http.Query { null_is_none = false }
+
+pub data LabelRow { label: Text, counts: Flat<Counts> }
+
+pub data Report {
+  vendor: Text,
+  entry: Int,
+  precision: Precision,
+  overlap: MinOverlap,
+  cutoff: Billionths?,
+  score: Score,
+  totals: Counts,
+  labels: List<LabelRow>,
+  labels_never_found: Int,
+}
+
+Report is Json { writes_null = true }
+
+fn show_report(
+  asker: MaybeStaff<Text>,
+  request: Request,
+  id: Str,
+  subject: Later<Subject>,
+  options: Later<ReportOptions>,
+) -> Report {
+  account = allowed_subject(asker, id, subject)
+  asked = options.read()
+  database.read(request, state => report(state, id, account, asked))
+}
+
+// Returns the id of the account that's asked about, if anyone has that name. A vendor is refused in
+// the same way whether or not a name is a rival's.
+fn allowed_subject(asker: MaybeStaff<Text>, id: Str, subject: Later<Subject>) -> Text? {
+  if asker.staff is not none { return account_id(subject.read().vendor) }
+  _ = entries.find_vendor(database.state(), id, asker.caller.id)
+  if account_id(subject.read().vendor) != asker.caller.id {
+    fail error.forbidden("a vendor can ask only for their own report")
+  }
+
+  asker.caller.id
+}
+
+pub fn report(state: State, id: Str, account: Text?, asked: ReportOptions) -> Report {
+  entry = ranked_entry(state, id, account)
+  overlap = asked.overlap else state.contest(id).min_overlap
+  explained = Breakdown(entry.answers, entry.predictions, overlap, asked.precision)
+  catalog = state.catalog(id)
+  Report {
+    vendor: entry.vendor,
+    entry: entry.number,
+    precision: asked.precision,
+    overlap,
+    cutoff: explained.cutoff.map(confidence => Billionths.units(confidence)),
+    score: explained.score,
+    totals: explained.totals,
+    labels: explained.rows.map(row => {
+      LabelRow { label: catalog.labels[row.label], counts: Flat(row.counts) }
+    }),
+    labels_never_found: explained.labels_never_found(),
+  }
+}
