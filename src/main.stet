@@ -21,7 +21,7 @@ import ./state { database, organizer_role }
 import ./vendors
 
 // `unsealed_answers` is the only way to read the private answers, and only the final scoring calls
-// it, and the lookup of a ranked entry for a report.
+// it, and the lookup of a ranked entry for a report or a comparison.
 claim never uses state.State.unsealed_answers except [
   closing.score_finalist,
   closing.save,

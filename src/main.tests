@@ -466,7 +466,10 @@ fn shown_before_closing(
   replies.append(refusals)
 
   for viewer in [olga, ann, anonymous()] {
-    for path in ["", "/vendors", "/entries", "/leaderboard", "/ranking", "/report?vendor=ann"] {
+    for path in [
+      "", "/vendors", "/entries", "/leaderboard", "/ranking", "/report?vendor=ann",
+      "/comparison?vendor=ann&against=ann",
+    ] {
       replies.push(viewer.get("{contest}{path}"))
     }
   }
@@ -534,6 +537,7 @@ test "whatever the private answers are, the same is shown before closing" (
 // bytes in both worlds. The library insists that the owner can tell the worlds apart, so in one of
 // them Olga also admits Bo, which only she can see.
 test "before closing, no route shows a vendor anything that depends on the private answers" {
+  set_time_limit(5m)
   two_worlds.run(with_server, worlds => {
     (olga, ann, _) = (log_in("olga"), sign_up("ann"), sign_up("bo"))
     contest = draft_contest(olga)
@@ -892,6 +896,86 @@ test "a report needs the ranking, and a vendor who's in it" {
   })
 }
 
+fn tally_in(comparison: Reply) -> Text {
+  tally = ["wins", "losses", "ties"].map(field => comparison.json_at(field)).join(",")
+  "({tally}) {comparison.text_at("verdict")}"
+}
+
+test "a comparison counts the groups that each ranked entry wins, at any overlap" {
+  with_server(() => {
+    Groceries { contest, olga, .. } = Groceries()
+    finish(olga, contest)
+    path = "{contest}/comparison?vendor=Ann&against="
+    expect olga.get("{path}BOB").body
+      == `{"vendor":"ann","against":"bob","overlap":0.50,"wins":2,"losses":0,"ties":8,`
+        + `"verdict":"unclear"}`
+    strict = olga.get("{path}bob&overlap=0.75")
+    expect strict.json_at("overlap") == "0.75" and tally_in(strict) == "(1,0,9) unclear"
+    expect tally_in(olga.get("{path}ann")) == "(0,0,10) unclear"
+    expect final_places(contest) == "1 ann 0.464286, 2 bob 0.125000"
+  })
+}
+
+fn finding_in_scenes(numbers: [Int]) -> Text {
+  finding(0, 0) + numbers.map(number => "s{number},tea,0,0,10,10,1\n").join("")
+}
+
+test "a lead is clear if it holds in nine of ten groups, dealt in byte order of name" {
+  with_server(() => {
+    olga = log_in("olga")
+    vendors = ["ann", "bob", "cyd"].map(name => sign_up(name))
+
+    // The public scene's name comes among the private ones', and mustn't take a turn in the deal.
+    all = List.filled_by(11, at => at + 1)
+    eleven = `{"title":"Eleven","labels":["tea"],"min_overlap":0.6,"public_scenes":["s50"],`
+      + `"private_scenes":`
+      + "{json.encode(all.map(number => "s{number}"))}}"
+    contest = open_with(olga, eleven, finding_in_scenes(all + [50]), ["ann", "bob", "cyd"])
+    files = [finding_in_scenes(all), finding_in_scenes([1, 9]), finding_in_scenes([10, 11])]
+    for at, file in files { expect enter(vendors[at], contest, file).status() == 201 }
+    finish(olga, contest)
+
+    for (vendor, against, expected) in [
+      ("ann", "bob", "(9,0,1) better"),
+      ("bob", "ann", "(0,9,1) worse"),
+      ("ann", "cyd", "(8,0,2) unclear"),
+      ("bob", "cyd", "(1,2,7) unclear"),
+    ] {
+      comparison = olga.get("{contest}/comparison?vendor={vendor}&against={against}")
+      expect tally_in(comparison) == expected and comparison.json_at("overlap") == "0.60"
+    }
+  })
+}
+
+test "a comparison needs an organizer, good parameters, the ranking and two vendors in it" {
+  is_closed = each(false, true)
+  with_server(() => {
+    Groceries { contest, olga, ann, .. } = Groceries()
+    if is_closed { finish(olga, contest) }
+    for (query, once_ranked) in [
+      ("vendor=ann&against=bob", 200),
+      ("vendor=ann&against=ann", 200),
+      ("vendor=ann&against=cyd", 404),
+      ("vendor=cyd&against=ann", 404),
+      ("vendor=ann&against=nobody", 404),
+      ("vendor=ann&against=bob&overlap=0.505", 400),
+      ("vendor=ann&against=bob&overlap=", 400),
+      ("vendor=ann&against=", 400),
+      ("vendor=ann", 400),
+      ("against=bob", 400),
+    ] {
+      path = "{contest}/comparison?{query}"
+      expect anonymous().get(path).status() == 401 and ann.get(path).status() == 403
+      reply = olga.get(path)
+      if is_closed or once_ranked == 400 {
+        expect reply.status() == once_ranked
+      } else {
+        expect reply.status() == 409 and reply.text_at("error") == "wrong_phase"
+      }
+    }
+  })
+}
+
 // Each vendor has a contest of their own, which no other vendor has been admitted to.
 fn set_up_vendor(name: Str) -> Customer {
   (olga, vendor) = (log_in("olga"), sign_up(name))
@@ -904,13 +988,14 @@ fn set_up_vendor(name: Str) -> Customer {
   expect olga.post("{finished}/close", "").status() == 202
   _ = final_places(finished)
   expect vendor.get("{finished}/report?vendor={name}").status() == 200
+  expect olga.get("{finished}/comparison?vendor={name}&against={name}").status() == 200
   spare = log_in(name)
   Customer {
     people: [vendor],
     staff: [olga],
     staff_only: [
       "POST /contests", "/contests/:id/answers", "/contests/:id/open", "/contests/:id/close",
-      "/contests/:id/vendors",
+      "/contests/:id/vendors", "/contests/:id/comparison",
     ],
     leavers: [(spare, spare.new_request("POST", "/logout", ""))],
   }

@@ -2,13 +2,14 @@
 import error
 import format { Flat }
 import json { Json }
-import server/http { Later, MaybeStaff, Request }
+import server/http { Later, MaybeStaff, Request, Staff }
 import server/verbs { Verbs }
 import ./boxes { MinOverlap }
 import ./breakdown { Breakdown, Counts }
 import ./closing
 import ./cutoff { Precision }
 import ./entries
+import ./groups { Tally, Verdict }
 import ./ladder { EntryNumber }
 import ./matching { Answers, Prediction }
 import ./scoring { Score }
@@ -18,6 +19,7 @@ import ./uploads { Billionths }
 pub fn add_routes(edit router: http.Router<Text>) {
   router.with(http.Options { cpu: 60s, time_limit: 5m }, group => {
     group.read("GET /contests/:id/report", show_report)
+    group.read("GET /contests/:id/comparison", show_comparison)
   })
 }
 
@@ -110,5 +112,40 @@ pub fn report(state: State, id: Str, account: Text?, asked: ReportOptions) -> Re
       LabelRow { label: catalog.labels[row.label], counts: Flat(row.counts) }
     }),
     labels_never_found: explained.labels_never_found(),
+  }
+}
+
+data Pairing { vendor: VendorName, against: VendorName, overlap: MinOverlap? }
+Pairing is http.Query { null_is_none = false }
+
+pub data Comparison is Json {
+  vendor: Text,
+  against: Text,
+  overlap: MinOverlap,
+  tally: Flat<Tally>,
+  verdict: Verdict,
+}
+
+fn show_comparison(_: Staff<Text>, request: Request, id: Str, asked: Pairing) -> Comparison {
+  (vendor, against) = (account_id(asked.vendor), account_id(asked.against))
+  database.read(request, state => comparison(state, id, vendor, against, asked.overlap))
+}
+
+pub fn comparison(
+  state: State,
+  id: Str,
+  vendor: Text?,
+  against: Text?,
+  asked_overlap: MinOverlap?,
+) -> Comparison {
+  (entry, rival) = (ranked_entry(state, id, vendor), ranked_entry(state, id, against))
+  overlap = asked_overlap else state.contest(id).min_overlap
+  tally = groups.compare(entry.answers, entry.predictions, rival.predictions, overlap)
+  Comparison {
+    vendor: entry.vendor,
+    against: rival.vendor,
+    overlap,
+    tally: Flat(tally),
+    verdict: tally.verdict(),
   }
 }

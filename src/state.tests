@@ -12,7 +12,7 @@ fn is_allowed(before: State, user_id: Str, make_edit: fn(edit State)) -> Bool {
 }
 
 // A State with one contest, whose id is "c", and in which Ann is a vendor.
-fn state_in(phase: Phase) -> State {
+pub fn state_in(phase: Phase) -> State {
   var state = State {}
   state.contests.insert("c", Contest { title: "Bins", min_overlap: 0.5, step: 0.01, phase })
   state.catalogs.insert("c", Frozen.of(Catalog(["a"], ["b"], ["milk"])))
