@@ -976,6 +976,22 @@ test "a comparison needs an organizer, good parameters, the ranking and two vend
   })
 }
 
+test "reports, a comparison and another contest's entry that arrive together all get their replies" {
+  with_server(() => {
+    Groceries { contest, olga, ann, .. } = Groceries()
+    finish(olga, contest)
+    running = open_contest(olga, ["ann"])
+    replies = simulate(only: [], () => tasks.map_index(4, i => match i {
+      0 => ann.get("{contest}/report?vendor=ann").json_at("score")
+      1 => olga.get("{contest}/report?vendor=ann&overlap=0.75").json_at("score")
+      2 => tally_in(olga.get("{contest}/comparison?vendor=ann&against=bob"))
+      else => enter(ann, running, finding(1, 1)).json_at("public_score")
+    }))
+
+    expect replies == ["0.464286", "0.321429", "(2,0,8) unclear", "0.250000"]
+  })
+}
+
 // Each vendor has a contest of their own, which no other vendor has been admitted to.
 fn set_up_vendor(name: Str) -> Customer {
   (olga, vendor) = (log_in("olga"), sign_up(name))

@@ -10,10 +10,10 @@ import ./closing
 import ./cutoff { Precision }
 import ./entries
 import ./groups { Tally, Verdict }
-import ./ladder { EntryNumber }
 import ./matching { Answers, Prediction }
 import ./scoring { Score }
-import ./state { State, database }
+import ./state { EntryKey, State, database }
+import ./turns
 import ./uploads { Billionths }
 
 pub fn add_routes(edit router: http.Router<Text>) {
@@ -28,21 +28,27 @@ fn account_id(name: Str) -> Text? { database.members().by_name(name)?.id }
 // The entry that a vendor was ranked on, and the answers that it was scored against.
 data RankedEntry {
   vendor: Text,
-  number: EntryNumber,
+  number: Int,
   predictions: Frozen<List<Prediction>>,
   answers: Frozen<Answers>,
 }
 
-fn ranked_entry(state: State, id: Str, account: Text?) -> RankedEntry {
+// Returns the vendor's name and their entry's key. It's quick, so a handler calls it first too, and
+// a request that will be refused doesn't wait for a turn.
+fn find_ranked(state: State, id: Str, account: Text?) -> (Text, EntryKey) {
   _ = closing.ranking(state, id)
   vendor_id = account else fail not_ranked()
   vendor = state.vendors.get((id, vendor_id)) else fail not_ranked()
   number = vendor.entry_to_rank() else fail not_ranked()
+  (vendor.name, (id, vendor_id, number))
+}
+
+fn ranked_entry(state: State, id: Str, account: Text?) -> RankedEntry {
+  (vendor, key) = find_ranked(state, id, account)
   RankedEntry {
-    vendor: vendor.name,
-    number,
-    predictions: state.predictions.get((id, vendor_id, number))
-      else panic("an entry is never removed"),
+    vendor,
+    number: key.2,
+    predictions: state.predictions.get(key) else panic("an entry is never removed"),
     answers: state.unsealed_answers(id) else panic("a contest that has a ranking has closed"),
   }
 }
@@ -80,7 +86,11 @@ fn show_report(
 ) -> Report {
   account = allowed_subject(asker, id, subject)
   asked = options.read()
-  database.read(request, state => report(state, id, account, asked))
+  _ = database.read(request, state => find_ranked(state, id, account))
+  turns.explain(
+    asker.caller.id,
+    () => database.read(request, state => report(state, id, account, asked)),
+  )
 }
 
 // Returns the id of the account that's asked about, if anyone has that name. A vendor is refused in
@@ -126,9 +136,21 @@ pub data Comparison is Json {
   verdict: Verdict,
 }
 
-fn show_comparison(_: Staff<Text>, request: Request, id: Str, asked: Pairing) -> Comparison {
+fn show_comparison(
+  organizer: Staff<Text>,
+  request: Request,
+  id: Str,
+  asked: Pairing,
+) -> Comparison {
   (vendor, against) = (account_id(asked.vendor), account_id(asked.against))
-  database.read(request, state => comparison(state, id, vendor, against, asked.overlap))
+  for account in [vendor, against] {
+    _ = database.read(request, state => find_ranked(state, id, account))
+  }
+
+  turns.explain(
+    organizer.id,
+    () => database.read(request, state => comparison(state, id, vendor, against, asked.overlap)),
+  )
 }
 
 pub fn comparison(

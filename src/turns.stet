@@ -1,4 +1,5 @@
 // Uploads take turns to be read and scored, since that needs many times a file's size in memory.
+// So do reports and comparisons, in a line of their own, so that they never take an entry's turn.
 import error
 import server/http { Request, Response }
 import server/slots
@@ -32,4 +33,24 @@ fn in_turn<R: Owned>(file_size: Size, work: fn() -> R fails error.Error) -> R {
     max_per_tenant: full_file,
     work,
   ) else fail error.unavailable("too many uploads are waiting", code: "busy")
+}
+
+// Even a request that's only waiting holds one of the server's places, which entries need too. So
+// the line has an end, and no one caller can fill it.
+const places_in_line = slots.Limit { name: "explanations in line", max_per_key: 256 }
+const places_per_caller = slots.Limit { name: "a caller's explanations", max_per_key: 32 }
+
+// Runs a report or a comparison. `work` has to load the entries itself, so that none is held while
+// it waits.
+pub fn explain<R: Owned>(caller_id: Str, work: fn() -> R fails error.Error) -> R {
+  slots.try_run(places_per_caller, caller_id, () => {
+    slots.try_run(places_in_line, "all", () => {
+      slots.run_when_free("explanations", () => 2, max_wait, max_per_tenant: 1, work)
+        else fail busy()
+    }) else fail busy()
+  }) else fail busy()
+}
+
+fn busy() -> error.Error {
+  error.unavailable("too many reports and comparisons are waiting", code: "busy")
 }

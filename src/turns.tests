@@ -17,3 +17,31 @@ test "one caller's large files run one at a time, and small ones together" {
 test "a file that has waited for four minutes is refused" {
   expect endings(List.filled(4, 8 << 20)).sorted() == ["100 s", "200 s", "300 s", "error 503"]
 }
+
+// These callers each ask for a report at once. Returns how many are told that the server is busy.
+fn busy_count(caller_ids: [Text], each_takes: Duration = 1ms) -> Int {
+  refused = tasks.map(caller_ids, caller_id => {
+    _ = explain(caller_id, () => Timer.sleep(each_takes)) catch e {
+      return e.status == 503 and e.code == "busy"
+    }
+
+    false
+  })
+
+  refused.count(it => it)
+}
+
+test "the line for reports has 256 places, and one caller can take only 32" {
+  expect busy_count(List.filled_by(260, number => "vendor{number}")) == 4
+  expect busy_count(List.filled(40, Text("ann")) + ["olga"]) == 8
+}
+
+test "a report that has waited for four minutes is refused" {
+  expect busy_count(List.filled(4, Text("ann")), each_takes: 100s) == 1
+}
+
+test "a file doesn't wait for reports" {
+  (_, ended) =
+    tasks.all(() => busy_count(["ann", "bo"], each_takes: 200s), () => endings([8 << 20]))
+  expect ended == ["100 s"]
+}

@@ -21,6 +21,9 @@ data Admission is Json { name: Text }
 data Receipt is Json { public_score: F64 }
 data Place is Json { vendor: Text, score: F64 }
 data Ranking is Json { places: List<Place> }
+data Counts is Json { items: Int, found: Int, wrong_label: Int }
+data Report is Json { score: F64, totals: Counts }
+data Comparison is Json { ties: Int }
 
 const password = "a long password"
 
@@ -113,9 +116,34 @@ fn wait_for_ranking(client: web.Client, id: Str) -> Ranking {
   panic("the ranking never came")
 }
 
+fn check_explanations(olga: web.Client, id: Str) {
+  report = olga.get_json<Report>("/contests/{id}/report?vendor=ann")
+  totals = Counts { items: 400_000, found: 100_000, wrong_label: 0 }
+  if report != (Report { score: 0.25, totals }) { panic("the report is wrong") }
+
+  comparison = olga.get_json<Comparison>("/contests/{id}/comparison?vendor=ann&against=ann")
+  if comparison.ties != 10 { panic("the comparison is wrong") }
+}
+
+// Asks for far more at once than would fit in memory, and goes on until it's canceled.
+fn flood(olga: web.Client, ann: web.Client, id: Str) {
+  while not tasks.is_canceled() {
+    _ = tasks.map_index(200, number => {
+      reply = if number % 2 == 0 {
+        ann.send("/contests/{id}/report?vendor=ann", web.Request {})
+      } else {
+        olga.send("/contests/{id}/comparison?vendor=ann&against=ann", web.Request {})
+      }
+
+      if tasks.is_canceled() or reply.status() == some(200) { return }
+      if reply.status() != some(503) { panic("a request in the flood wasn't answered or put off") }
+    })
+  }
+}
+
 // Just before closing, many vendors each send an entry with as many boxes as are allowed. There
-// isn't the memory to score them all at once.
-fn rush(url: Url, olga: web.Client) {
+// isn't the memory to score them all at once. Meanwhile another contest's reports are in demand.
+fn rush(url: Url, olga: web.Client, ann: web.Client, closed_id: Str) {
   scenes = List.filled_by(full_scenes, number => "{number}")
   terms = Terms {
     title: "Rush",
@@ -131,11 +159,16 @@ fn rush(url: Url, olga: web.Client) {
   id = open_contest(olga, terms, header + lines.join(""), names)
 
   entry = upload("POST", header + lines.join("").repeat(boxes_per_scene))
-  statuses = tasks.map(vendors, vendor => vendor.send("/contests/{id}/entries", entry).status())
-  lost = statuses.count(status => status != some(201))
-  if lost > 0 {
-    panic("{lost} of the entries that came at once weren't accepted")
-  }
+  tasks.race(
+    () => flood(olga, ann, closed_id),
+    () => {
+      statuses = tasks.map(vendors, vendor => vendor.send("/contests/{id}/entries", entry).status())
+      lost = statuses.count(status => status != some(201))
+      if lost > 0 {
+        panic("{lost} of the entries that came at once weren't accepted")
+      }
+    },
+  )
 }
 
 fn main() {
@@ -168,6 +201,7 @@ fn main() {
     panic("the ranking is wrong")
   }
 
-  rush(url, olga)
+  check_explanations(olga, id)
+  rush(url, olga, ann, id)
   if exec.stop(server, :term, 10s) is not :exited(0) { panic("the server didn't stop cleanly") }
 }
