@@ -1,16 +1,19 @@
-// Proves that no reply depends on the private answers. Nothing calls this code: `stet prove` proves
-// it. Only final scores are made from those answers, and `State.rules` allows none before closing.
+// Proves that no reply before closing depends on the private answers. Nothing calls this code:
+// `stet prove` proves it. Only final scores, reports and comparisons are made from those answers,
+// and `State.rules` allows no final score before closing.
 //
 // There's a function for each way that a route reads or changes a contest that hasn't closed. Add
 // one for each new route.
 import error
 import server/saved_state { Tx }
+import ./boxes { MinOverlap }
 import ./closing
 import ./contests
 import ./entries
 import ./halves { Halves }
 import ./ladder { EntryNumber }
 import ./leaderboard
+import ./reports
 import ./scored { Scored }
 import ./state { State }
 import ./vendors
@@ -111,4 +114,36 @@ pub fn show_ranking(edit worlds: Worlds, id: Str) -> ProofOnly<Bool> fails nothi
   claim result
 
   worlds.agree_on(state => closing.ranking(state, id))
+}
+
+// What a report or a comparison checks before it waits for a turn.
+pub fn find_ranked(edit worlds: Worlds, id: Str, account: Text?) -> ProofOnly<Bool> fails nothing {
+  claim result
+
+  worlds.agree_on(state => reports.find_ranked(state, id, account))
+}
+
+pub fn show_report(
+  edit worlds: Worlds,
+  id: Str,
+  account: Text?,
+  asked: reports.ReportOptions,
+) -> ProofOnly<Bool> fails nothing {
+  claim result
+
+  if worlds.one.contests.get(id)?.phase == :closed { return proof_only(true) }
+  worlds.agree_on(state => reports.report(state, id, account, asked))
+}
+
+pub fn show_comparison(
+  edit worlds: Worlds,
+  id: Str,
+  vendor: Text?,
+  against: Text?,
+  overlap: MinOverlap?,
+) -> ProofOnly<Bool> fails nothing {
+  claim result
+
+  if worlds.one.contests.get(id)?.phase == :closed { return proof_only(true) }
+  worlds.agree_on(state => reports.comparison(state, id, vendor, against, overlap))
 }

@@ -35,7 +35,7 @@ data RankedEntry {
 
 // Returns the vendor's name and their entry's key. It's quick, so a handler calls it first too, and
 // a request that will be refused doesn't wait for a turn.
-fn find_ranked(state: State, id: Str, account: Text?) -> (Text, EntryKey) {
+pub fn find_ranked(state: State, id: Str, account: Text?) -> (Text, EntryKey) {
   _ = closing.ranking(state, id)
   vendor_id = account else fail not_ranked()
   vendor = state.vendors.get((id, vendor_id)) else fail not_ranked()
