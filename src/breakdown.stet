@@ -1,6 +1,6 @@
 // Explains an entry's score: what it finds above a cutoff, and what goes wrong, label by label.
 import ./boxes { MinOverlap, overlap }
-import ./cutoff { Precision, kept_count }
+import ./cutoff { Precision, found_in, kept_count }
 import ./matching { Answers, Confidence, ItemId, LabelNumber, Prediction, match_items, target }
 import ./scoring { Score }
 
@@ -19,16 +19,65 @@ pub fn Breakdown.new(
   least: MinOverlap,
   wanted: Precision,
 ) -> Breakdown {
+  claim result.score == scoring.score(answers, predictions, least)
+
+  // Each item is counted once, and so is each prediction at or above the cutoff.
+  claim result.totals.items == answers.item_count()
+  claim result.totals.kept() == predictions
+    .filter(line => answers.scenes.has(line.scene))
+    .count(line => is_kept(line, result.cutoff))
+
+  // What's kept reaches the precision that was asked for.
+  claim result.totals.found * 1_000 >= result.totals.kept() * wanted.units
+
+  // The rows sum to the totals.
+  claim every column: Column {
+    result.rows.sum(row => row.counts.under(column)) == result.totals.under(column)
+  }
+
   ranked = scoring.rank(answers, predictions)
   matches = match_items(answers, ranked, least)
   kept = kept_count(ranked, matches, wanted)
-  marks = item_marks(answers) + prediction_marks(answers, ranked[..kept], matches[..kept], least)
+  of_items = item_marks(answers)
+  of_kept = prediction_marks(answers, ranked[..kept], matches[..kept], least)
+  prove of_items.count(mark => mark.column == :items) == of_items.size
+  prove of_items.count(mark => mark.column == :found) == 0
+  prove of_kept.count(mark => mark.column == :items) == 0
+  marks = of_items + of_kept
+  totals = counts_of(marks)
+  prove totals.items == marks.size - kept
+  prove totals.kept() == kept
+  prove totals.found == found_in(matches[..kept])
+  cutoff = ranked[..kept].last()?.confidence
+  prove every i in 0..ranked.size { is_kept(ranked[i], cutoff) == (i < kept) }
+  prove every n in 0..=ranked.size {
+    ranked[..n].count(line => is_kept(line, cutoff)) == min(n, kept)
+  }
+
+  prove ranked.count(line => is_kept(line, cutoff)) == kept
   Breakdown {
     score: scoring.score_matches(ranked, matches, answers.item_count()),
-    cutoff: ranked[..kept].last()?.confidence,
-    totals: counts_of(marks),
+    cutoff,
+    totals,
     rows: rows_of(marks),
   }
+}
+
+// Reordering an entry's predictions changes nothing in its breakdown.
+pub proof fn order_is_ignored(
+  answers: Answers,
+  entry: [Prediction],
+  reordered: [Prediction],
+  least: MinOverlap,
+  wanted: Precision,
+) {
+  require is_permutation(entry, reordered)
+  claim if Breakdown(answers, entry, least, wanted) returns one
+      and Breakdown(answers, reordered, least, wanted) returns other {
+    one == other
+  }
+
+  prove scoring.rank(answers, entry) == scoring.rank(answers, reordered)
 }
 
 pub fn Breakdown.labels_never_found(self) -> Int {
@@ -36,9 +85,18 @@ pub fn Breakdown.labels_never_found(self) -> Int {
 }
 
 fn item_marks(answers: Answers) -> List<Mark> {
-  answers.scenes.values().flat_map(items => {
-    items.map(item => Mark { label: item.label, column: :items })
-  })
+  claim result.size == answers.item_count()
+  claim every mark in result { mark.column == :items }
+
+  scenes = answers.scenes.entry_list()
+  var marks = List<Mark>()
+  for at, scene in scenes {
+    invariant marks.size == scenes[..at].sum(it => it.value.size)
+
+    marks.append(scene.value.map(item => Mark { label: item.label, column: :items }))
+  }
+
+  marks
 }
 
 fn prediction_marks(
@@ -47,6 +105,16 @@ fn prediction_marks(
   matches: [ItemId?],
   least: MinOverlap,
 ) -> List<Mark> {
+  proved require matches.size == kept.size
+  claim result.size == kept.size
+  claim every i, mark in result {
+    mark.label == kept[i].label
+      and mark.column != :items
+      and (mark.column == :found) == (matches[i] is not none)
+  }
+
+  claim result.count(mark => mark.column == :found) == found_in(matches)
+
   List.filled_by(kept.size, at => Mark {
     label: kept[at].label,
     column: if matches[at] is none { false_alarm(answers, kept[at], least) } else { :found },
@@ -69,6 +137,12 @@ fn false_alarm(answers: Answers, prediction: Prediction, least: MinOverlap) -> C
 }
 
 fn counts_of(marks: [Mark]) -> Counts {
+  claim every column: Column {
+    result.under(column) == marks.count(mark => mark.column == column)
+  }
+
+  claim result.items + result.kept() == marks.size
+
   Counts {
     items: marks.count(mark => mark.column == :items),
     found: marks.count(mark => mark.column == :found),
@@ -81,8 +155,47 @@ fn counts_of(marks: [Mark]) -> Counts {
 
 // The most items not found come first. Labels are numbered in byte order of name.
 fn rows_of(marks: [Mark]) -> List<Row> {
-  marks
-    .group_by(mark => mark.label)
-    .map((label, own) => Row { label, counts: counts_of(own) })
-    .sorted_by(row => (row.counts.found - row.counts.items, row.label))
+  claim every column: Column {
+    result.sum(row => row.counts.under(column)) == marks.count(mark => mark.column == column)
+  }
+
+  groups = marks.group_by(mark => mark.label)
+  rows = groups.entry_list().map(group => Row { label: group.key, counts: counts_of(group.value) })
+  prove every column: Column {
+    rows.sum(row => row.counts.under(column)) == marks.count(mark => mark.column == column)
+  } by {
+    sum_by_groups(marks, mark => mark.label, groups, mark => Int(mark.column == column))
+    count_is_a_sum(marks, column)
+    prove every i, group in groups.entry_list() {
+      rows[i].counts.under(column) == group.value.sum(mark => Int(mark.column == column))
+    } by {
+      count_is_a_sum(group.value, column)
+    }
+
+    prove rows.sum(row => row.counts.under(column))
+      == groups.entry_list().sum(group => group.value.sum(mark => Int(mark.column == column)))
+  }
+
+  rows.sorted_by(row => (row.counts.found - row.counts.items, row.label))
+}
+
+spec fn is_kept(prediction: Prediction, cutoff: Confidence?) -> Bool {
+  cutoff is some(lowest) and prediction.confidence >= lowest
+}
+
+spec fn Counts.kept(self) -> Int { @found + @duplicate + @wrong_label + @loose + @stray }
+
+spec fn Counts.under(self, column: Column) -> Int {
+  match column {
+    :items => @items
+    :found => @found
+    :duplicate => @duplicate
+    :wrong_label => @wrong_label
+    :loose => @loose
+    :stray => @stray
+  }
+}
+
+proof fn count_is_a_sum(marks: [Mark], column: Column) {
+  claim marks.count(mark => mark.column == column) == marks.sum(mark => Int(mark.column == column))
 }

@@ -52,7 +52,7 @@ spec fn is_level(ranked: [Prediction], end: Int) -> Bool {
   ranked.get(end)?.confidence != ranked.get(end - 1)?.confidence
 }
 
-spec fn found_in(matches: [ItemId?]) -> Int { matches.count(item => item is not none) }
+pub spec fn found_in(matches: [ItemId?]) -> Int { matches.count(item => item is not none) }
 
 spec fn reaches(matches: [ItemId?], wanted: Precision) -> Bool {
   found_in(matches) * 1_000 >= matches.size * wanted.units
