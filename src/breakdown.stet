@@ -1,7 +1,9 @@
 // Explains an entry's score: what it finds above a cutoff, and what goes wrong, label by label.
 import ./boxes { MinOverlap, overlap }
 import ./cutoff { Precision, found_in, kept_count }
-import ./matching { Answers, Confidence, ItemId, LabelNumber, Prediction, match_items, target }
+import ./matching {
+  Answers, Confidence, Item, ItemId, LabelNumber, Prediction, SceneNumber, match_items, target,
+}
 import ./scoring { Score }
 
 pub data Counts { items: Int, found: Int, duplicate: Int, wrong_label: Int, loose: Int, stray: Int }
@@ -30,6 +32,9 @@ pub fn Breakdown.new(
   // What's kept reaches the precision that was asked for.
   claim result.totals.found * 1_000 >= result.totals.kept() * wanted.units
 
+  // No label has more found than it has items.
+  claim every row in result.rows { row.counts.found <= row.counts.items }
+
   // The rows sum to the totals.
   claim every column: Column {
     result.rows.sum(row => row.counts.under(column)) == result.totals.under(column)
@@ -43,6 +48,13 @@ pub fn Breakdown.new(
   prove of_items.count(mark => mark.column == :items) == of_items.size
   prove of_items.count(mark => mark.column == :found) == 0
   prove of_kept.count(mark => mark.column == :items) == 0
+  prove every label: LabelNumber {
+    marks_in(of_items + of_kept, label, :found) <= marks_in(of_items + of_kept, label, :items)
+  } by {
+    found_is_within_items(answers, of_kept, matches[..kept], label)
+    prove marks_in(of_items, label, :found) == 0
+  }
+
   marks = of_items + of_kept
   totals = counts_of(marks)
   prove totals.items == marks.size - kept
@@ -87,11 +99,17 @@ pub fn Breakdown.labels_never_found(self) -> Int {
 fn item_marks(answers: Answers) -> List<Mark> {
   claim result.size == answers.item_count()
   claim every mark in result { mark.column == :items }
+  claim every label: LabelNumber {
+    marks_in(result, label, :items) == items_labeled(answers.scenes.entry_list(), label)
+  }
 
   scenes = answers.scenes.entry_list()
   var marks = List<Mark>()
   for at, scene in scenes {
     invariant marks.size == scenes[..at].sum(it => it.value.size)
+    invariant every label: LabelNumber {
+      marks_in(marks, label, :items) == items_labeled(scenes[..at], label)
+    }
 
     marks.append(scene.value.map(item => Mark { label: item.label, column: :items }))
   }
@@ -159,6 +177,12 @@ fn rows_of(marks: [Mark]) -> List<Row> {
     result.sum(row => row.counts.under(column)) == marks.count(mark => mark.column == column)
   }
 
+  claim every row in result {
+    every column: Column {
+      row.counts.under(column) == marks_in(marks, row.label, column)
+    }
+  }
+
   groups = marks.group_by(mark => mark.label)
   rows = groups.entry_list().map(group => Row { label: group.key, counts: counts_of(group.value) })
   prove every column: Column {
@@ -198,4 +222,70 @@ spec fn Counts.under(self, column: Column) -> Int {
 
 proof fn count_is_a_sum(marks: [Mark], column: Column) {
   claim marks.count(mark => mark.column == column) == marks.sum(mark => Int(mark.column == column))
+}
+
+spec fn marks_in(marks: [Mark], label: LabelNumber, column: Column) -> Int {
+  marks.count(mark => mark.label == label and mark.column == column)
+}
+
+type Scene = MapEntry<SceneNumber, List<Item>>
+
+spec fn items_labeled(scenes: [Scene], label: LabelNumber) -> Int {
+  scenes.sum(scene => scene.value.count(item => item.label == label))
+}
+
+// The ids of a scene's items that have this label.
+spec fn ids_in(scene: SceneNumber, items: List<Item>, end: Int, label: LabelNumber) -> [ItemId?] {
+  decreases end
+  claim if 0 <= end <= items.size {
+    result.size == items[..end].count(item => item.label == label) and every at in 0..end {
+      if items[at].label == label { result.has((scene, at)) }
+    }
+  }
+
+  if not (0 < end <= items.size) { return [] }
+  earlier = ids_in(scene, items, end - 1, label)
+  if items[end - 1].label == label { earlier + [some((scene, end - 1))] } else { earlier }
+}
+
+spec fn ids_labeled(scenes: [Scene], label: LabelNumber) -> [ItemId?] {
+  claim result.size == items_labeled(scenes, label)
+  claim every scene in scenes {
+    every at, item in scene.value {
+      if item.label == label { result.has((scene.key, at)) }
+    }
+  }
+
+  last = scenes.last() else return []
+  ids_labeled(scenes[..scenes.size - 1], label)
+    + ids_in(last.key, last.value, last.value.size, label)
+}
+
+// Each find is of a different item with the same label, so there can't be more finds than those.
+proof fn found_is_within_items(
+  answers: Answers,
+  marks: [Mark],
+  matches: [ItemId?],
+  label: LabelNumber,
+) {
+  require matches.size == marks.size
+  require every later in 0..marks.size {
+    every earlier in 0..later { matches[later] is none or matches[later] != matches[earlier] }
+  }
+
+  require every i, mark in marks {
+    if mark.column == :found {
+      matches[i] is some((scene, at))
+        and answers.scenes.get(scene) is some(items)
+        and at < items.size
+        and items[at].label == mark.label
+    }
+  }
+
+  claim marks_in(marks, label, :found) <= items_labeled(answers.scenes.entry_list(), label)
+
+  finds =
+    range_list(0, marks.size).filter(i => marks[i].label == label and marks[i].column == :found)
+  prove finds.size == marks_in(marks, label, :found)
+  pigeonhole(finds, i => matches.get(i) else none, ids_labeled(answers.scenes.entry_list(), label))
 }
