@@ -17,11 +17,34 @@ pub fn compare(
   rival: [Prediction],
   least: MinOverlap,
 ) -> Tally {
+  claim result.wins + result.losses + result.ties == 10
+
   outcomes = deal(answers).map(group => outcome_in(group, entry, rival, least))
   Tally {
     wins: outcomes.count(it => it == :win),
     losses: outcomes.count(it => it == :loss),
     ties: outcomes.count(it => it == :tie),
+  }
+}
+
+// Reordering either entry's predictions never changes who wins a group.
+pub proof fn order_is_ignored(
+  group: Answers,
+  entry: [Prediction],
+  reordered: [Prediction],
+  rival: [Prediction],
+  reordered_rival: [Prediction],
+  least: MinOverlap,
+) {
+  require is_permutation(entry, reordered) and is_permutation(rival, reordered_rival)
+  claim if outcome_in(group, entry, rival, least) returns one
+      and outcome_in(group, reordered, reordered_rival, least) returns other {
+    one == other
+  }
+
+  if group.item_count() > 0 {
+    scoring.order_is_ignored(group, entry, reordered, least)
+    scoring.order_is_ignored(group, rival, reordered_rival, least)
   }
 }
 

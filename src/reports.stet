@@ -36,6 +36,16 @@ data RankedEntry {
 // Returns the vendor's name and their entry's key. It's quick, so a handler calls it first too, and
 // a request that will be refused doesn't wait for a turn.
 pub fn find_ranked(state: State, id: Str, account: Text?) -> (Text, EntryKey) {
+  // There's nothing to find before closing, and after it just the entry that the vendor is ranked
+  // on.
+  claim if succeeds {
+    state.contests.row(id)?.phase == :closed
+      and account is some(asked)
+      and state.vendors.row((id, asked)) is some(own)
+      and own.entry_to_rank() is some(ranked)
+      and result == (own.name, (id, asked, ranked))
+  }
+
   _ = closing.ranking(state, id)
   vendor_id = account else fail not_ranked()
   vendor = state.vendors.get((id, vendor_id)) else fail not_ranked()
@@ -106,6 +116,19 @@ fn allowed_subject(asker: MaybeStaff<Text>, id: Str, subject: Later<Subject>) ->
 }
 
 pub fn report(state: State, id: Str, account: Text?, asked: ReportOptions) -> Report {
+  // It's the breakdown of the vendor's ranked entry, on their contest's private answers.
+  claim if succeeds {
+    account is some(vendor_id)
+      and state.vendors.row((id, vendor_id))?.entry_to_rank() == result.entry
+      and state.predictions.row((id, vendor_id, result.entry)) is some(boxes)
+      and state.unsealed_answers(id) is some(answers)
+      and result.shows(Breakdown(answers, boxes, result.overlap, asked.precision))
+  }
+
+  claim if succeeds {
+    result.overlap == (asked.overlap else state.contests.row(id)?.min_overlap)
+  }
+
   entry = ranked_entry(state, id, account)
   overlap = asked.overlap else state.contest(id).min_overlap
   explained = Breakdown(entry.answers, entry.predictions, overlap, asked.precision)
@@ -123,6 +146,12 @@ pub fn report(state: State, id: Str, account: Text?, asked: ReportOptions) -> Re
     }),
     labels_never_found: explained.labels_never_found(),
   }
+}
+
+spec fn Report.shows(self, explained: Breakdown) -> Bool {
+  (@score, @totals) == (explained.score, explained.totals)
+    and @cutoff?.units == explained.cutoff
+    and @labels.map(row => row.counts.value) == explained.rows.map(row => row.counts)
 }
 
 data Pairing { vendor: VendorName, against: VendorName, overlap: MinOverlap? }
