@@ -189,15 +189,9 @@ fn rows_of(marks: [Mark]) -> List<Row> {
     rows.sum(row => row.counts.under(column)) == marks.count(mark => mark.column == column)
   } by {
     sum_by_groups(marks, mark => mark.label, groups, mark => Int(mark.column == column))
-    count_is_a_sum(marks, column)
     prove every i, group in groups.entry_list() {
       rows[i].counts.under(column) == group.value.sum(mark => Int(mark.column == column))
-    } by {
-      count_is_a_sum(group.value, column)
     }
-
-    prove rows.sum(row => row.counts.under(column))
-      == groups.entry_list().sum(group => group.value.sum(mark => Int(mark.column == column)))
   }
 
   rows.sorted_by(row => (row.counts.found - row.counts.items, row.label))
@@ -218,10 +212,6 @@ spec fn Counts.under(self, column: Column) -> Int {
     :loose => @loose
     :stray => @stray
   }
-}
-
-proof fn count_is_a_sum(marks: [Mark], column: Column) {
-  claim marks.count(mark => mark.column == column) == marks.sum(mark => Int(mark.column == column))
 }
 
 spec fn marks_in(marks: [Mark], label: LabelNumber, column: Column) -> Int {

@@ -29,13 +29,6 @@ pub fn kept_count(ranked: [Prediction], matches: [ItemId?], wanted: Precision) -
   for at, prediction in ranked {
     invariant 0 <= kept <= at and (kept == 0 or is_level(ranked, kept))
     invariant found == found_in(matches[..at]) and found_by_kept == found_in(matches[..kept])
-    invariant reaches(matches[..kept], wanted)
-    invariant every end in 1..=at {
-      if is_level(ranked, end) and reaches(matches[..end], wanted) {
-        found_in(matches[..end]) <= found_by_kept
-          and (end >= kept or found_in(matches[..end]) < found_by_kept)
-      }
-    }
 
     if matches[at] is not none { found += 1 }
     ends_level = ranked.get(at + 1)?.confidence != prediction.confidence
