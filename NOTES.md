@@ -66,6 +66,8 @@
 - A report or a comparison is refused with the first of these that applies: 401, 403, 400, 409, and
   404 for a name. So a vendor who names a rival gets 403 even with a bad `precision`, and so does an
   account that asks for its own report in a contest that hasn't admitted it.
+- None of those refusals waits for a turn.
 - A report on a contest that doesn't exist gets 404, for anyone who's signed in.
-- An empty `vendor`, `against`, `precision` or `overlap` gets 400. A reply spells a vendor's name as
-  the ranking does.
+- An empty `vendor`, `against`, `precision` or `overlap` gets 400, and so does a number with too
+  many places, even if they're zeros.
+- A report or a comparison spells a vendor's name as the ranking does.

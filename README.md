@@ -2,7 +2,8 @@
 
 An HTTP service that scores vendors' grocery detection results against secret answers. While a
 contest is open, a public leaderboard scores entries on a few scenes, and moves only on a clear
-improvement. At closing, each vendor's chosen entry is ranked on the remaining scenes.
+improvement. At closing, each vendor's chosen entry is ranked on the remaining scenes. Reports and
+comparisons then explain that ranking.
 
 ## Running it
 
@@ -39,6 +40,7 @@ curl -X PUT $contest/choice -H "$ann" --json '{"entry":1}'
 curl -X POST $contest/close -H "$olga"
 sleep 1
 curl $contest/ranking        # {"places":[{"rank":1,"vendor":"ann","score":0.500000}]}
+curl "$contest/report?vendor=ann&precision=0.95" -H "$ann"
 ```
 
 ## Routes
@@ -59,6 +61,8 @@ A contest's phase goes from `draft` to `open` to `closed`.
 | `GET /contests/:id` | anyone | The terms, scenes and labels, but not which scenes are public |
 | `GET /contests/:id/leaderboard` | anyone | The public scores |
 | `GET /contests/:id/ranking` | anyone | The final ranking. It's 409 `wrong_phase` before closing, and 409 `scoring` until it's complete |
+| `GET /contests/:id/report` | organizer, or that vendor | Explains the ranked entry of `?vendor=`. Optionally takes `precision` (0.001 to 1, default 0.9) and `overlap` |
+| `GET /contests/:id/comparison` | organizer | Says whether the lead of `?vendor=` over `&against=` holds across the scenes. Optionally takes `overlap` |
 
 An error is JSON, with `error` and `message`. To retry a write safely, send an `idempotency-key`
 header. `GET /healthz` says that the server is up.
@@ -80,6 +84,36 @@ ones count by their size. One that has waited four minutes gets 503 `busy`, and 
    Each item earns the best precision among the levels at which it's found, or 0 if it never is.
 4. An entry takes over a vendor's public score if it's their first, or if it beats the entry that
    holds it by at least `step`. The public score is shown rounded down to a multiple of `step`.
+
+## Reports and comparisons
+Both use only ranked entries and private scenes. They get the ranking's 409 until it's shown, and
+then 404 for a name that isn't in it. `overlap` replaces `min_overlap` in that reply alone.
+
+A report has the `vendor`, `entry`, `precision` and `overlap`, the usual `score`, and a `cutoff`.
+That's the confidence to run at: of the levels that reach the precision, the highest that finds the
+most items, or null if none does. Each prediction at or above it is kept, and counts as the first of
+these that fits:
+
+| Count | The prediction |
+|-|-|
+| `found` | finds an item |
+| `duplicate` | is aimed at an item that another finds |
+| `wrong_label` | overlaps an item of another label by at least `overlap` |
+| `loose` | shares some area with an item of its own label |
+| `stray` | is none of those |
+
+`totals` has those five and the number of true `items`. `labels` has them for each `label` with an
+item or a kept prediction, those with the most items not found first. `labels_never_found` counts
+the rows that have items and none found.
+
+A comparison deals the private scenes into ten groups, in byte order of name, and scores both
+entries on each. It has the `vendor`, `against` and `overlap`, the vendor's `wins`, `losses` and
+`ties`, and a `verdict`: `better` with nine or ten wins, `worse` with nine or ten losses, and
+otherwise `unclear`. A group with no items is a tie.
+
+On the largest contest either takes several seconds, so they take turns, apart from files: two at
+once, and one from each caller. One gets 503 `busy` if it has waited four minutes, or if 256 are
+already in line, or 32 from its caller.
 
 ## What's proved, and what's tested
 The proofs are about calls that return, and trust sign-in and the store's library. Those about
@@ -107,9 +141,11 @@ only tested.
   saving answers replaces both halves.
 - Two servers that differ only in their private answers give the same replies and refusals to any
   run of these: listing or showing contests, vendors, entries, the leaderboard or the ranking;
-  saving answers; opening; admitting; entering; and choosing.
-- Only the final scoring calls the function that reads the private answers, which gives nothing
-  before closing. No final score is saved any earlier.
+  saving answers; opening; admitting; entering; choosing; and asking for a report or a comparison of
+  a contest that hasn't closed.
+- Only the final scoring, and the lookup of a ranked entry for a report or a comparison, call the
+  function that reads the private answers, which gives nothing before closing. No final score is
+  saved any earlier.
 
 The second of those is about the functions that src/privacy.stet lists. That each handler sends just
 what its function returns is only tested, as are the other routes. Nothing checks timing. An
@@ -137,6 +173,22 @@ check in each such write, that what was scored is what's stored. That a valid en
 that a handler passes on the request's own file and caller, that every finalist is scored in the
 end, and that ties are listed by name, are only tested.
 
+**Reports and comparisons.** Proved:
+- A report is of the vendor's entry to rank, and its score is that entry's usual score on the
+  private answers, at the overlap that was asked for or else the contest's own.
+- Its five counts add up to the number of private scenes' predictions at or above the cutoff, and
+  `items` to the number of private items. No row has more found than items, the rows sum to the
+  totals, and what's kept reaches the precision.
+- The function that picks the cutoff picks a level such that no other that reaches the precision
+  finds more, and no higher one finds as many.
+- Reordering an entry's predictions changes none of a report's score, cutoff, totals or rows, nor
+  who wins any group of a comparison. Wins, losses and ties add up to ten.
+
+The compiler checks that neither route saves anything. These are only tested: who may ask, and the
+other refusals; which kind a false alarm is; which rows there are, with their names, their order
+and each one's counts; `labels_never_found`; and a comparison's entries, groups, winners and verdict.
+The tests compare the cutoff and the counts with a plain model.
+
 **What stays fixed.** Proved:
 - No route or job changes a contest's terms, reopens it, changes its answers after it opens, renames
   a vendor, or changes an entry or a final score that's been saved.
@@ -148,4 +200,5 @@ end, and that ties are listed by name, are only tested.
 **Also only tested:**
 - That no other route shows a vendor another's entries.
 - That entries and the ranking survive crashes, a failing disk and races with closing.
-- The largest contest, and a rush of 40 entries of 500,000 boxes, on the built server in 1.5 GB.
+- The largest contest with its report and comparison, and a rush of 40 entries of 500,000 boxes
+  during 200 requests for those, on the built server in 1.5 GB.
