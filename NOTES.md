@@ -71,3 +71,5 @@
 - An empty `vendor`, `against`, `precision` or `overlap` gets 400, and so does a number with too
   many places, even if they're zeros.
 - A report or a comparison spells a vendor's name as the ranking does.
+- While stalled downloads fill the memory for large replies, a large report gets the server's own
+  503, whose code is `unavailable` and not `busy`.
