@@ -1,16 +1,17 @@
 # Notes
 
 ## Open questions
-- **May a closed contest's private scenes be used again in another?** Nothing stops it, but they're
-  no longer wholly secret. A report tells a vendor how many items each label has, and asking at many
-  overlaps tells them how close their boxes were. Rule 2 is kept for each contest by itself.
-- **Should a comparison say when there are too few scenes for a verdict?** It doesn't. If fewer than
-  nine groups have an item, it's `unclear` however large the lead.
+- **Is it enough to warn only of labels that have a public item?** The ticket counts an item
+  anywhere in the answers, but that breaks rule 2: by leaving labels out, a vendor could learn which
+  ones the private scenes have, and drop their guesses at the rest. So a label whose items are all
+  private is neither listed nor counted. Warning of every label in the terms would keep rule 2 too,
+  but break rule 10.
 
 ## Rules that must always hold
 1. A true item is credited to at most one of my predictions, and a duplicate is a false alarm.
 2. Nothing that anyone is shown before closing depends on the private scenes' answers. That goes for
-   reports and comparisons too, even an organizer's.
+   reports and comparisons too, even an organizer's, and for a receipt's missing labels. It's kept
+   for each contest by itself, since scenes may be used again in another.
 3. Reordering the lines of my entry never changes its score, its report or a comparison.
 4. My public score is that of an entry that I sent. It moves only on a clear improvement, and never
    goes down.
@@ -23,6 +24,10 @@
    has items, the rows sum to the totals, and what's kept reaches the precision that I asked for.
 9. At the contest's own overlap, my report's score is my score in the ranking. Asking never changes
    that ranking.
+10. There are no false warnings. Each label on my receipt has a true item, and no prediction in that
+    entry, and is listed once.
+11. A missing label is only a warning. It never changes whether my entry is accepted, what it scores
+    or which entry is ranked.
 
 ## Other rules
 - Precision is taken over all labels together, and not averaged by label. Every item weighs the
@@ -54,6 +59,8 @@
 - A scene with no lines in the answers is an empty bin. The public and the private scenes each need
   at least one item, and the same item can't be listed twice.
 - An entry may leave scenes out, or have no boxes at all.
+- A retry of an entry that was accepted before receipts had missing labels gets its first receipt,
+  without those two fields. An `idempotency-key` lasts a day.
 - If a prediction overlaps two items equally, it's aimed at the one whose (left, top, right, bottom)
   is least.
 - Equal scores share a rank, and are listed by name. A vendor who never entered isn't listed.

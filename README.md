@@ -109,7 +109,11 @@ the rows that have items and none found.
 A comparison deals the private scenes into ten groups, in byte order of name, and scores both
 entries on each. It has the `vendor`, `against` and `overlap`, the vendor's `wins`, `losses` and
 `ties`, and a `verdict`: `better` with nine or ten wins, `worse` with nine or ten losses, and
-otherwise `unclear`. A group with no items is a tie.
+otherwise `unclear`. A group with no items is a tie. So if fewer than nine groups have an item,
+every comparison is `unclear`, however large the lead.
+
+You may use a contest's scenes again in another, but they're no longer wholly secret, since reports
+tell a vendor how many items each label has and, at many overlaps, how close their boxes were.
 
 On the largest contest either takes several seconds, so they take turns, apart from files: two at
 once, and one from each caller. One gets 503 `busy` if it has waited four minutes, or if 256 are
