@@ -10,6 +10,7 @@ import ./catalog { Catalog }
 import ./contest { Entry, Vendor }
 import ./ladder { EntryNumber }
 import ./matching { Answers }
+import ./missing { MissingLabels }
 import ./scored { Scored }
 import ./scoring { Score }
 import ./state { State, database }
@@ -30,7 +31,13 @@ pub fn find_vendor(state: State, id: Str, user_id: Str) -> Vendor {
     else fail error.forbidden("the organizer hasn't admitted you", code: "not_a_vendor")
 }
 
-pub data Receipt is Json { number: Int, moved_public_score: Bool, public_score: Score }
+pub data Receipt is Json {
+  number: Int,
+  moved_public_score: Bool,
+  public_score: Score,
+  missing_label_count: Int,
+  missing_labels: List<Text>,
+}
 
 // All that an entry's file is read and scored by.
 pub data PublicTest { catalog: Frozen<Catalog>, answers: Frozen<Answers>, least: MinOverlap }
@@ -101,10 +108,15 @@ pub fn add_entry(edit state: State, tx: Tx, id: Str, scored: Scored) -> Receipt 
   key = (Text(id), tx.user_id, number)
   state.entries.insert(key, Entry { received_at: tx.now, box_count: scored.predictions.size })
   state.predictions.insert(key, scored.predictions)
+
+  // Only public items count, or a receipt would show which labels the private scenes have.
+  warning = MissingLabels(state.catalog(id).labels, answers, scored.predictions)
   Receipt {
     number,
     moved_public_score: standing.entry == number,
     public_score: standing.shown(contest.step),
+    missing_label_count: warning.count,
+    missing_labels: warning.names,
   }
 }
 
