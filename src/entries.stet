@@ -35,8 +35,10 @@ pub data Receipt is Json {
   number: Int,
   moved_public_score: Bool,
   public_score: Score,
-  missing_label_count: Int,
-  missing_labels: List<Text>,
+
+  // `submit` fills these in after `add_entry`, so that a warning has no say in what's saved.
+  missing_label_count: Int? = none,
+  missing_labels: List<Text>? = none,
 }
 
 // All that an entry's file is read and scored by.
@@ -50,10 +52,29 @@ fn submit(caller: SignedIn<Text>, request: Request, id: Str, file: http.Body) ->
     request,
     file.bytes.size,
     () => read_and_score(given, file.bytes),
-    scored => database.write(request, caller, (state, tx) => {
-      Created(add_entry(edit state, tx, id, scored)).respond()
-    }),
+    ((scored, warning)) => {
+      stored = database.write(request, caller, (state, tx) => {
+        receipt = add_entry(edit state, tx, id, scored)
+        Created(Receipt { ..receipt, missing_label_count: warning.count }).respond()
+      })
+
+      add_missing_labels(stored, warning.names)
+    },
   )
+}
+
+// When the store is short of memory or disk, it keeps no reply of over 2,000 bytes for a retry, and
+// the names alone can be longer. So they're added afterward. A retry has the same file, and so the
+// same names.
+fn add_missing_labels(take stored: Response, names: List<Text>) -> Response {
+  body = stored.bytes()?.utf8() else panic("a receipt is text, and has no secret")
+  receipt = json.try_decode<Receipt>(body) else panic("an entry's write replies with a receipt")
+
+  // It was first sent before receipts had a warning.
+  if receipt.missing_label_count is none { return stored }
+
+  whole = Created(Receipt { ..receipt, missing_labels: names }).respond()
+  if stored.is_repeat { whole.as_repeat() } else { whole }
 }
 
 // It lets a closed contest through, so that a retry of an entry that was in time gets its receipt.
@@ -65,13 +86,17 @@ pub fn public_test(state: State, id: Str, user_id: Str) -> PublicTest {
   PublicTest { catalog, answers, least: contest.min_overlap }
 }
 
-fn read_and_score(given: PublicTest, file: [u8]) -> Scored {
+fn read_and_score(given: PublicTest, file: [u8]) -> (Scored, MissingLabels) {
   // The boxes that are scored are all of the file's, duplicates included.
   claim if succeeds {
-    result.predictions.value == uploads.read_entry(file, given.catalog)
+    result.0.predictions.value == uploads.read_entry(file, given.catalog)
   }
 
-  Scored(given.answers, Frozen.of(uploads.read_entry(file, given.catalog)), given.least)
+  predictions = Frozen.of(uploads.read_entry(file, given.catalog))
+
+  // Only public items count, or a receipt would show which labels the private scenes have.
+  warning = MissingLabels(given.catalog.labels, given.answers, predictions)
+  (Scored(given.answers, predictions, given.least), warning)
 }
 
 pub fn add_entry(edit state: State, tx: Tx, id: Str, scored: Scored) -> Receipt {
@@ -108,15 +133,10 @@ pub fn add_entry(edit state: State, tx: Tx, id: Str, scored: Scored) -> Receipt 
   key = (Text(id), tx.user_id, number)
   state.entries.insert(key, Entry { received_at: tx.now, box_count: scored.predictions.size })
   state.predictions.insert(key, scored.predictions)
-
-  // Only public items count, or a receipt would show which labels the private scenes have.
-  warning = MissingLabels(state.catalog(id).labels, answers, scored.predictions)
   Receipt {
     number,
     moved_public_score: standing.entry == number,
     public_score: standing.shown(contest.step),
-    missing_label_count: warning.count,
-    missing_labels: warning.names,
   }
 }
 

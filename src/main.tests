@@ -1096,6 +1096,18 @@ test "a retry gets even the longest receipt, after a restart" {
   })
 }
 
+test "a retry's receipt is marked as a repeat, and its key can't be used for another file" {
+  with_server(() => {
+    ann = sign_up("ann").with_header("idempotency-key", "k")
+    contest = open_contest(log_in("olga"), ["ann"])
+    for is_retry in [false, true] {
+      expect enter(ann, contest, finding(0, 0)).contains("x-already-done") == is_retry
+    }
+
+    expect enter(ann, contest, finding(1, 0)).text_at("error") == "key_reused"
+  })
+}
+
 // Each vendor has a contest of their own, which no other vendor has been admitted to.
 fn set_up_vendor(name: Str) -> Customer {
   (olga, vendor) = (log_in("olga"), sign_up(name))

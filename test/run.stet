@@ -18,7 +18,14 @@ data Terms is Json {
 
 data Contest is Json { id: Text }
 data Admission is Json { name: Text }
-data Receipt is Json { public_score: F64 }
+
+data Receipt is Json {
+  number: Int,
+  public_score: F64,
+  missing_label_count: Int,
+  missing_labels: List<Text>,
+}
+
 data Place is Json { vendor: Text, score: F64 }
 data Ranking is Json { places: List<Place> }
 data Counts is Json { items: Int, found: Int, wrong_label: Int }
@@ -34,7 +41,7 @@ const full_scenes = 500
 const boxes_per_scene = 1_000
 
 // Starts the server, and waits until it says that it's ready.
-fn start() -> exec.Child {
+fn start(memory: Setting = "1500M", folder: Setting = "data") -> exec.Child {
   program = settings.program("PROGRAM") else panic("PROGRAM isn't set")
   options = exec.Start {
     output: :pipe,
@@ -43,7 +50,8 @@ fn start() -> exec.Child {
     settings: [
       exec.EnvVar { name: "ORGANIZER_NAME", value: "olga" },
       exec.EnvVar { name: "ORGANIZER_PASSWORD", value: password },
-      exec.EnvVar { name: "STET_MEMORY", value: "1500M" },
+      exec.EnvVar { name: "STET_MEMORY", value: memory },
+      exec.EnvVar { name: "DATA", value: folder },
     ],
   }
 
@@ -171,8 +179,40 @@ fn rush(url: Url, olga: web.Client, ann: web.Client, closed_id: Str) {
   )
 }
 
+// Once memory is half full, the store keeps only short replies for retries. So this fills a small
+// server with drafts until it has no room, and retries an entry with a long receipt after each.
+fn retry_as_memory_fills(url: Url) {
+  server = start("400M", "small")
+  (olga, ann) = (sign_in(url, "/login", "olga"), sign_in(url, "/join", "ann"))
+  names = List.filled_by(name_count, number => name(number))
+  terms = Terms { title: "Long", public_scenes: ["p"], private_scenes: names[1..], labels: names }
+  header: Text = "scene,label,left,top,right,bottom,confidence\n"
+  lines = names[..25].map(label => "p,{label},0,0,1,1,1\n{names[1]},{label},0,0,1,1,1\n")
+  id = open_contest(olga, terms, header + lines.join(""), ["ann"])
+
+  missing_labels: List<Text> = names[..25].sorted().first_items(20)
+  var expected = Receipt { number: 0, public_score: 0.0, missing_label_count: 25, missing_labels }
+  for number in 1..=100 {
+    key = "entry-{number}"
+    entry = web.Request { ..upload("POST", header), headers: [("idempotency-key", key)] }
+    expected.number = number
+    _ = ann.request("/contests/{id}/entries", entry)
+    if ann.request("/contests/{id}/entries", entry).parse_json<Receipt>() != expected {
+      panic("a retry got the wrong receipt")
+    }
+
+    draft = web.Request { method: "POST", body: :json(json.encode(terms)) }
+    if olga.send("/contests", draft).status() == some(503) { break }
+    if number == 100 { panic("the memory never filled") }
+  }
+
+  _ = exec.stop(server, :kill, 0s)
+}
+
 fn main() {
   url = settings.url("URL") else panic("URL isn't set")
+  retry_as_memory_fills(url)
+
   var server = start()
   (olga, ann) = (sign_in(url, "/login", "olga"), sign_in(url, "/join", "ann"))
   id = set_up(olga)
@@ -181,6 +221,7 @@ fn main() {
   entry = boxes(200)
   receipt = ann.request("/contests/{id}/entries", upload("POST", entry)).parse_json<Receipt>()
   if receipt.public_score != 1.0 { panic("the public score is wrong") }
+  if receipt.missing_label_count != 0 { panic("the receipt has a false warning") }
 
   one_more = entry + "{name(full_scenes)},tea,0,0,1,1,1\n"
   if ann.send("/contests/{id}/entries", upload("POST", one_more)).status() != some(400) {
