@@ -26,6 +26,8 @@ pub fn Catalog.new(public_scenes: [Name], private_scenes: [Name], labels: [Name]
     }
   }
 
+  claim if succeeds { is_ascending(result.labels) }
+
   error.check(not public_scenes.is_empty(), "there has to be a public scene")
   error.check(not private_scenes.is_empty(), "there has to be a private scene")
   error.check(not labels.is_empty(), "there has to be a label")
@@ -45,6 +47,13 @@ fn sorted_names(names: [Name], kind: Literal) -> List<Text> {
   distinct.dedup()
   error.check(distinct.size == names.size, "one of the {kind} is listed twice")
   distinct
+}
+
+// They're in byte order, and none is there twice.
+pub spec fn is_ascending(names: [Text]) -> Bool {
+  every later in 0..names.size {
+    every earlier in 0..later { names[earlier] < names[later] }
+  }
 }
 
 // Returns a name's position among a catalog's scenes or labels.

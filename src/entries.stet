@@ -92,6 +92,12 @@ fn read_and_score(given: PublicTest, file: [u8]) -> (Scored, MissingLabels) {
     result.0.predictions.value == uploads.read_entry(file, given.catalog)
   }
 
+  // The warning is about those same boxes and the public answers, and never refuses a file.
+  claim if uploads.read_entry(file, given.catalog) returns _ { succeeds }
+  claim if succeeds {
+    result.1 == MissingLabels(given.catalog.labels, given.answers, result.0.predictions)
+  }
+
   predictions = Frozen.of(uploads.read_entry(file, given.catalog))
 
   // Only public items count, or a receipt would show which labels the private scenes have.
