@@ -54,7 +54,7 @@ A contest's phase goes from `draft` to `open` to `closed`.
 | `POST /contests/:id/vendors` | organizer | Admits the account with this `name`. `GET` lists the vendors |
 | `POST /contests/:id/open` | organizer | Fixes the answers, and starts taking entries |
 | `POST /contests/:id/close` | organizer | Stops entries and choices, and starts the final scoring |
-| `POST /contests/:id/entries` | vendor | Takes an entry as CSV, and returns its `number`, `moved_public_score` and `public_score` |
+| `POST /contests/:id/entries` | vendor | Takes an entry as CSV, and returns its `number`, `moved_public_score`, `public_score`, `missing_label_count` and `missing_labels` |
 | `GET /contests/:id/entries` | vendor | Their own `entries`, `public_score` and `entry_to_rank` |
 | `PUT /contests/:id/choice` | vendor | Chooses the `entry` to be ranked, by its number |
 | `GET /contests` | anyone | Lists the contests. For the next page, pass the reply's `next` as `?from=` |
@@ -74,6 +74,15 @@ vendors, and a vendor 100 entries in it. A contest's terms have to fit in 8 MiB 
 
 Files take turns to be scored: four of 8 MiB or more at once, and only one from each caller. Smaller
 ones count by their size. One that has waited four minutes gets 503 `busy`, and can be sent again.
+
+## Missing labels
+An entry's receipt warns of each label that has an item in a public scene, and no prediction in that
+entry. Any prediction with the label counts, whatever its scene or confidence, and whether or not it
+finds an item. `missing_label_count` says how many there are, and `missing_labels` has the first 20
+names in byte order. It's only a warning, and the entry is scored and ranked as usual.
+
+A label whose items are all in private scenes gets no warning, since that would give away part of
+the private answers. So to have vendors warned of a label, give it an item in a public scene.
 
 ## Scoring
 1. Each prediction is aimed at the item of the same scene and label that it overlaps most, by
@@ -163,6 +172,15 @@ organizer whose own file of answers is refused is told why, even if that's a pri
   rank. An entry's receipt has that same rounded score.
 - A vendor's own list has all of their entries and nobody else's, their entry to rank and their
   rounded score.
+
+**Missing labels.** Proved, of the warning that's worked out from an entry's file:
+- It counts just the contest's labels that have a public item and no prediction in that file, and
+  lists the first 20 in byte order. So each name has a true item and no prediction, and is there
+  once.
+- Working it out never refuses a file, and never panics.
+
+The function that accepts and saves an entry isn't given the warning. That the receipt carries it,
+and that a retry gets the same receipt even when memory is short, are only tested.
 
 **The final ranking.** Proved:
 - A vendor can choose any entry of their own while the contest is open, and no other. That choice is
