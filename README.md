@@ -129,8 +129,11 @@ once, and one from each caller. One gets 503 `busy` if it has waited four minute
 already in line, or 32 from its caller.
 
 ## What's proved, and what's tested
-The proofs are about calls that return, and trust sign-in and the store's library. Those about
-stored data cover every change by any route or job, but don't look again at rows already saved.
+The proofs trust sign-in and the store's library. Those about stored data cover every change by any
+route or job, but don't look again at rows already saved. Throughout, these are only tested:
+- That a valid request gets its answer, and isn't refused or cut short.
+- That a line's scene, label, box and confidence are read correctly, in an entry or in the answers.
+- That each route hands the proved code the right caller, file and terms, and sends back its answer.
 
 **Matching and scoring.** Proved:
 - A prediction is aimed at an item whenever one fits it, and none that fits overlaps it more.
@@ -144,25 +147,22 @@ Whether a prediction's label and overlap fit an item, and which of two it overla
 tested. The tests compare with a plain model that counts cells, at every `min_overlap`.
 
 **The order of lines.** Proved: two accepted files with the same header, and the same lines below it
-in any order, get the same score. Each line that isn't blank gives one prediction, by itself. That a
-line's cells are read correctly, and that the order doesn't decide whether a file is accepted, are
-only tested.
+in any order, get the same score. Each line that isn't blank gives one prediction, whatever the
+other lines say. That the order doesn't decide whether a file is accepted is only tested.
 
 **The private answers.** Proved:
-- The public half of an upload has just the items on the lines for public scenes, and the private
-  half just the others. Neither of the stored tables is ever given a scene of the other kind, and
-  saving answers replaces both halves.
+- The public answers are just the file's items for public scenes, and the private answers are the
+  rest. The two are stored apart and never mixed, and saving a new file replaces both.
 - Two servers that differ only in their private answers give the same replies and refusals to any
   run of these: listing or showing contests, vendors, entries, the leaderboard or the ranking;
   saving answers; opening; admitting; entering; choosing; and asking for a report or a comparison of
   a contest that hasn't closed.
-- Only the final scoring, and the lookup of a ranked entry for a report or a comparison, call the
-  function that reads the private answers, which gives nothing before closing. No final score is
-  saved any earlier.
+- Only the final scoring, reports and comparisons ask for the stored private answers, and they get
+  nothing before closing. No final score is saved any earlier.
 
-The second of those is about the functions that src/privacy.stet lists. That each handler sends just
-what its function returns is only tested, as are the other routes. Nothing checks timing. An
-organizer whose own file of answers is refused is told why, even if that's a private scene's line.
+That the other routes give nothing away is only tested. Nothing checks what the server's timing or
+use of memory might show. An organizer whose own file of answers is refused is told why, even if
+that's a private scene's line.
 
 **The public score.** Proved:
 - It moves only to an entry that the vendor has just sent, and exactly when step 4 says, by the
@@ -173,14 +173,14 @@ organizer whose own file of answers is refused is told why, even if that's a pri
 - A vendor's own list has all of their entries and nobody else's, their entry to rank and their
   rounded score.
 
-**Missing labels.** Proved, of the warning that's worked out from an entry's file:
-- It counts just the contest's labels that have a public item and no prediction in that file, and
+**Missing labels.** Proved:
+- The warning counts just the labels that have a public item and no prediction in the entry, and
   lists the first 20 in byte order. So each name has a true item and no prediction, and is there
   once.
 - Working it out never refuses a file, and never panics.
 
-The function that accepts and saves an entry isn't given the warning. That the receipt carries it,
-and that a retry gets the same receipt even when memory is short, are only tested.
+That the receipt carries the warning, and that a retry gets the same receipt even when memory is
+short, are only tested.
 
 **The final ranking.** Proved:
 - A vendor can choose any entry of their own while the contest is open, and no other. That choice is
@@ -190,10 +190,9 @@ and that a retry gets the same receipt even when memory is short, are only teste
 - The ranking is shown only when everyone who entered has a final score. It lists each of them with
   that score, in order and with the right rank.
 
-Scoring is too slow for a write, so it's done beforehand. The proofs about saved scores rest on a
-check in each such write, that what was scored is what's stored. That a valid entry is accepted,
-that a handler passes on the request's own file and caller, that every finalist is scored in the
-end, and that ties are listed by name, are only tested.
+The proofs about public and final scores rest on a check, made each time that one is saved, that
+what was scored is what's stored. That ties are listed by name is only tested. So is that the final
+scoring finishes, and it can stall if the server's memory is full (see REVIEWS.md).
 
 **Reports and comparisons.** Proved:
 - A report is of the vendor's entry to rank, and its score is that entry's usual score on the
@@ -201,8 +200,8 @@ end, and that ties are listed by name, are only tested.
 - Its five counts add up to the number of private scenes' predictions at or above the cutoff, and
   `items` to the number of private items. No row has more found than items, the rows sum to the
   totals, and what's kept reaches the precision.
-- The function that picks the cutoff picks a level such that no other that reaches the precision
-  finds more, and no higher one finds as many.
+- The search for a cutoff gives the best level: of those that reach the precision, the highest that
+  finds the most items. That a report uses that level is only tested.
 - Reordering an entry's predictions changes none of a report's score, cutoff, totals or rows, nor
   who wins any group of a comparison. Wins, losses and ties add up to ten.
 
@@ -222,5 +221,6 @@ The tests compare the cutoff and the counts with a plain model.
 **Also only tested:**
 - That no other route shows a vendor another's entries.
 - That entries and the ranking survive crashes, a failing disk and races with closing.
-- The largest contest with its report and comparison, and a rush of 40 entries of 500,000 boxes
-  during 200 requests for those, on the built server in 1.5 GB.
+- That the built server, in 1.5 GB, runs the largest contest with its report and comparison.
+- That it accepts 40 entries at once, each of 500,000 boxes in 8 MB, during 200 requests for reports
+  and comparisons. In a rush of larger files, some can get 503 `unavailable` after 30 seconds.
