@@ -1,11 +1,7 @@
 # Notes
 
 ## Open questions
-- **Is it enough to warn only of labels that have a public item?** The ticket counts an item
-  anywhere in the answers, but that breaks rule 2: by leaving labels out, a vendor could learn which
-  ones the private scenes have, and drop their guesses at the rest. So a label whose items are all
-  private is neither listed nor counted. Warning of every label in the terms would keep rule 2 too,
-  but break rule 10.
+None.
 
 ## Rules that must always hold
 1. A true item is credited to at most one of my predictions, and a duplicate is a false alarm.
