@@ -13,14 +13,13 @@ fn with_server(scene: fn()) {
   scenarios.run(main, settings: ["ORGANIZER_NAME=olga", "ORGANIZER_PASSWORD=olga password"], scene)
 }
 
-fn sign_up(name: Str) -> TestClient {
-  as_user(name).with_login(anonymous().post("/join", "name={name}&password={name}+password", :form))
+fn send_password(path: Str, name: Str) -> Reply {
+  encoded = name.percent_encode()
+  anonymous().post(path, "name={encoded}&password={encoded}+password", :form)
 }
 
-fn log_in(name: Str) -> TestClient {
-  as_user(name)
-    .with_login(anonymous().post("/login", "name={name}&password={name}+password", :form))
-}
+fn sign_up(name: Str) -> TestClient { as_user(name).with_login(send_password("/join", name)) }
+fn log_in(name: Str) -> TestClient { as_user(name).with_login(send_password("/login", name)) }
 
 const terms = """
   \{"title":"Bins","public_scenes":["bin-2"],"private_scenes":["bin-3","bin-1"],
@@ -1105,6 +1104,38 @@ test "a retry's receipt is marked as a repeat, and its key can't be used for ano
     }
 
     expect enter(ann, contest, finding(1, 0)).text_at("error") == "key_reused"
+  })
+}
+
+const milk_terms = `{"title":"Milk","public_scenes":["p"],"private_scenes":["a"],"labels":["milk"]}`
+
+// It serves as the answers too.
+const full_entry = """
+  scene,label,left,top,right,bottom,confidence
+  p,milk,0,0,10,10,0.9
+  a,milk,0,0,10,10,0.9
+  """
+
+test "vendors whose names have an @ are admitted, ranked, reported on and compared" {
+  with_server(() => {
+    names = ["ann@acme.com", "Vision@Scale", "AI @ Work", "acme@", "ann+bins@acme.com"]
+    (olga, vendors) = (log_in("olga"), names.map(name => sign_up(name)))
+    contest = open_with(olga, milk_terms, full_entry, names)
+    for vendor in vendors { expect enter(vendor, contest, full_entry).status() == 201 }
+    expect admit(olga, contest, "ANN@ACME.COM").text_at("error") == "already_admitted"
+    expect admit(olga, contest, "nobody@acme.com").text_at("error") == "no_account"
+
+    finish(olga, contest)
+    expect final_places(contest) == names.sorted().map(name => "1 {name} 1.000000").join(", ")
+    path = "{contest}/report?vendor=ANN%40acme.com"
+    for asker in [vendors[0], olga] {
+      report = asker.get(path)
+      expect report.text_at("vendor") == "ann@acme.com" and report.json_at("score") == "1.000000"
+    }
+
+    expect vendors[4].get(path).status() == 403
+    expect tally_in(olga.get("{contest}/comparison?vendor=ann%40acme.com&against=Vision%40Scale"))
+      == "(0,0,10) unclear"
   })
 }
 
