@@ -10,3 +10,5 @@ limits src/main.stet
   nobody may use saved_state.Tx.skip_proof
   // A request's long work has to wait its turn, or a rush of them could fill the memory.
   only src/turns may use http.Request.compute
+  // It passes over a name with an @, since no address is ever confirmed here.
+  nobody may use members.Members.by_name

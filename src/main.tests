@@ -1139,6 +1139,54 @@ test "vendors whose names have an @ are admitted, ranked, reported on and compar
   })
 }
 
+// What an address, a query, JSON or a change of case might treat specially.
+const name_parts: List<Text> = [
+  "ann",
+  "@",
+  "@acme.com",
+  " B",
+  "+",
+  "%40",
+  "&x=",
+  "#?",
+  `"\`,
+  "é",
+  "e\u{301}",
+  "ΑΣ",
+  "İ",
+  "ß",
+  "名",
+]
+
+type NamePart = Int where 0 <= it < name_parts.size
+type NameParts = List<NamePart> where 1 <= it.size <= 6
+
+test "whatever name a vendor joins with, they take part, and no rival reads their report" (
+  parts: NameParts,
+  rivals_ending: NamePart,
+) {
+  name = parts.map(at => name_parts[at]).join("")
+  rivals_name = name + name_parts[rivals_ending]
+  with_server(() => {
+    (olga, vendor, rival) = (log_in("olga"), sign_up(name), sign_up(rivals_name))
+    start([])
+    contest = open_with(olga, milk_terms, full_entry, [name.upper_ascii(), rivals_name])
+    expect enter(vendor, contest, full_entry).status() == 201
+    expect enter(rival, contest, finding(0, 0)).status() == 201
+    finish(olga, contest)
+    expect final_places(contest) == "1 {name} 1.000000, 2 {rivals_name} 0.000000"
+
+    query = "vendor={name.lower_ascii().percent_encode()}"
+    for asker in [vendor, olga] {
+      expect asker.get("{contest}/report?{query}").text_at("vendor") == name
+    }
+
+    expect rival.get("{contest}/report?{query}").status() == 403
+    comparison = olga.get("{contest}/comparison?{query}&against={rivals_name.percent_encode()}")
+    expect tally_in(comparison) == "(1,0,9) unclear"
+  })
+}
+
 // Each vendor has a contest of their own, which no other vendor has been admitted to.
 fn set_up_vendor(name: Str) -> Customer {
   (olga, vendor) = (log_in("olga"), sign_up(name))
