@@ -24,6 +24,8 @@ None.
     entry, and is listed once.
 11. A missing label is only a warning. It never changes whether my entry is accepted, what it scores
     or which entry is ranked.
+12. Whatever name I could join with, I can be admitted, enter, be ranked and read my own report, and
+    no rival can read it.
 
 ## Other rules
 - Precision is taken over all labels together, and not averaged by label. Every item weighs the

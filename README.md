@@ -67,6 +67,10 @@ A contest's phase goes from `draft` to `open` to `closed`.
 An error is JSON, with `error` and `message`. To retry a write safely, send an `idempotency-key`
 header. `GET /healthz` says that the server is up.
 
+An account's name ignores case. An email address is just a name here, and nobody has checked who
+owns it, so the organizer should get each name from its owner before admitting it. Percent-encode a
+name in a query, as in `?vendor=ann%2Bbins%40acme.com` for `ann+bins@acme.com`.
+
 A CSV file's first line names its columns, as above, and each other line is one box. Boxes are in
 pixels, from -100,000 to 100,000, and confidences are from 0 to 1. A file can have 64 MiB and
 500,000 boxes, with 1,000 in a scene. A contest can have 20,000 scenes, 20,000 labels and 1,000

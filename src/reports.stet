@@ -23,7 +23,7 @@ pub fn add_routes(edit router: http.Router<Text>) {
   })
 }
 
-fn account_id(name: Str) -> Text? { database.members().by_name(name)?.id }
+fn account_id(name: Str) -> Text? { database.members().any_by_name(name)?.id }
 
 // The entry that a vendor was ranked on, and the answers that it was scored against.
 data RankedEntry {

@@ -20,7 +20,7 @@ pub data Account { id: Text, name: Text, role: Int }
 
 fn admit(organizer: Staff<Text>, request: Request, id: Str, admission: Admission) -> Response {
   database.write(request, organizer, (state, tx) => {
-    account = tx.members.by_name(admission.name)
+    account = tx.members.any_by_name(admission.name)
       .map(it => Account { id: it.id, name: it.name, role: it.role })
     Created(add_vendor(edit state, id, account)).respond()
   })
