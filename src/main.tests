@@ -1187,6 +1187,34 @@ test "whatever name a vendor joins with, they take part, and no rival reads thei
   })
 }
 
+fn restart_with_organizer(name: Str?) {
+  password: Text = "ORGANIZER_PASSWORD={name else "some"} password"
+  if name is some(given) { start(["ORGANIZER_NAME={given}", password]) } else { start([password]) }
+}
+
+test "a new organizer retires the old one, and no later start brings her back" {
+  with_server(() => {
+    (olga, bob) = (log_in("olga"), sign_up("bob"))
+    contest = open_with(olga, milk_terms, full_entry, ["bob"])
+    expect enter(bob, contest, full_entry).status() == 201
+
+    restart_with_organizer("oscar")
+    expect olga.post("{contest}/close", "").status() == 401
+    expect send_password("/login", "olga").text_at("error") == "shut_out"
+    expect anonymous().get(contest).text_at("phase") == "open"
+    expect bob.get("{contest}/entries").int_at("entries.size") == 1
+    oscar = log_in("oscar")
+    finish(oscar, contest)
+    expect final_places(contest) == "1 bob 1.000000"
+
+    for name in [some("olga"), some("bob"), none] {
+      restart_with_organizer(name)
+      expect send_password("/login", "olga").text_at("error") == "shut_out"
+      expect [olga, oscar, bob].map(it => it.get("{contest}/vendors").status()) == [401, 200, 403]
+    }
+  })
+}
+
 // Each vendor has a contest of their own, which no other vendor has been admitted to.
 fn set_up_vendor(name: Str) -> Customer {
   (olga, vendor) = (log_in("olga"), sign_up(name))
