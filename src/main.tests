@@ -1215,6 +1215,79 @@ test "a new organizer retires the old one, and no later start brings her back" {
   })
 }
 
+// The first four are of accounts that exist from the start.
+const names_at_start: List<Text?> = [
+  "olga",
+  "OLGA",
+  "bob",
+  "ann@acme.com",
+  "oscar",
+  "otto@acme.com",
+  "opal",
+  none,
+]
+
+type NameAtStart = Int where 0 <= it < names_at_start.size
+type Starts = List<NameAtStart> where it.size <= 6
+
+test "after any run of starts, only the newest organizer acts, and nothing else has changed" (
+  starts: Starts,
+) {
+  set_time_limit(120s)
+  with_server(() => {
+    (bob, ann) = (sign_up("bob"), sign_up("ann@acme.com"))
+    var organizers: List<(Text, TestClient)> = [("olga", log_in("olga"))]
+    contest = open_with(organizers[0].1, milk_terms, full_entry, ["bob"])
+    expect enter(bob, contest, full_entry).status() == 201
+    views = ["", "/entries", "/leaderboard"]
+    shown = views.map(view => bob.get("{contest}{view}").body)
+
+    for at in starts {
+      restart_with_organizer(names_at_start[at])
+      if at >= 4 and names_at_start[at] is some(name) and organizers.all(it => it.0 != name) {
+        organizers.push((name, log_in(name)))
+      }
+
+      for turn, (name, client) in organizers {
+        is_newest = turn == organizers.size - 1
+        statuses = [
+          send_password("/login", name).status(),
+          client.get("{contest}/vendors").status(),
+          client.post("/contests", terms).status(),
+        ]
+
+        expect statuses == if is_newest { [200, 200, 201] } else { [403, 401, 401] }
+      }
+
+      for vendor in [bob, ann] { expect vendor.get("{contest}/vendors").status() == 403 }
+      expect views.map(view => bob.get("{contest}{view}").body) == shown
+    }
+  })
+}
+
+test "a start changes no password, and one that can't make its organizer retires nobody" {
+  (name, password) =
+    each(("olga", "another password"), ("oscar", "short"), ("os/car", "long enough"))
+  with_server(() => {
+    olga = log_in("olga")
+    start(["ORGANIZER_NAME={name}", "ORGANIZER_PASSWORD={password}"])
+    for client in [olga, log_in("olga")] { expect client.post("/contests", terms).status() == 201 }
+  })
+}
+
+test "whatever fails as an organizer is replaced, there's exactly one" {
+  set_time_limit(120s)
+  with_server(() => {
+    olga = log_in("olga")
+    simulate(() => restart_with_organizer("oscar"))
+    is_replaced = send_password("/login", "oscar").status() == 200
+    expect olga.post("/contests", terms).status() == if is_replaced { 401 } else { 201 }
+
+    restart_with_organizer("oscar")
+    expect [olga, log_in("oscar")].map(it => it.post("/contests", terms).status()) == [401, 201]
+  })
+}
+
 // Each vendor has a contest of their own, which no other vendor has been admitted to.
 fn set_up_vendor(name: Str) -> Customer {
   (olga, vendor) = (log_in("olga"), sign_up(name))
