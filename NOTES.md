@@ -26,6 +26,7 @@ None.
     or which entry is ranked.
 12. Whatever name I could join with, I can be admitted, enter, be ranked and read my own report, and
     no rival can read it.
+13. A retired organizer can never act again, and replacing one changes no contest, entry or score.
 
 ## Other rules
 - Precision is taken over all labels together, and not averaged by label. Every item weighs the
@@ -64,7 +65,9 @@ None.
 - Equal scores share a rank, and are listed by name. A vendor who never entered isn't listed.
 - A vendor may change their choice until closing. Once they've chosen, a better entry doesn't
   replace it.
-- An organizer can't be a vendor. A vendor can be admitted to a draft or to an open contest.
+- An organizer can't be a vendor, even once retired. A vendor can be admitted to a draft or to an
+  open contest.
+- Data that already has several organizers keeps them all, until a start makes a new one.
 - A draft's terms are public too. They can't be edited, and a contest or an account can't be
   deleted.
 - No route ever returns the answers, or an entry's boxes, even after closing.

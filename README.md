@@ -43,6 +43,20 @@ curl $contest/ranking        # {"places":[{"rank":1,"vendor":"ann","score":0.500
 curl "$contest/report?vendor=ann&precision=0.95" -H "$ann"
 ```
 
+## Replacing the organizer
+A password never changes. So if the organizer's has leaked or is lost, stop the server, and start it
+on the same data with a name that no account has:
+
+    ORGANIZER_NAME=oscar ORGANIZER_PASSWORD='another long password' tmp/main
+
+That retires every earlier organizer for good: their logins get 403 `shut_out`, and their tokens 401.
+The new one runs all existing contests, and no contest, entry or score changes.
+
+Then log in as the new organizer, and check that the reply's `role` is 1. A start with no name, or
+with that of an existing account, even a retired one, changes nothing. Nor does one whose name or
+password couldn't be used to join, such as a password of under 8 characters. In each of those cases
+the server still starts, with the organizer that it had.
+
 ## Routes
 A contest's phase goes from `draft` to `open` to `closed`.
 

@@ -12,3 +12,5 @@ limits src/main.stet
   only src/turns may use http.Request.compute
   // It passes over a name with an @, since no address is ever confirmed here.
   nobody may use members.Members.by_name
+  // An organizer who has been retired stays so, and keeps their name from being used again.
+  nobody may use members.enable, members.remove_account

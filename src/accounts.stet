@@ -1,9 +1,9 @@
-// Signing up, and logging in and out. An account can't be deleted, since its entries are part of a
-// contest's record.
+// Signing up, logging in and out, and who the organizer is. An account can't be deleted, since its
+// entries are part of a contest's record.
 import server/http { Anyone, NoLimit, Request, Response, SignedIn }
 import server/members
 import server/verbs { Verbs }
-import ./state { database }
+import ./state { database, organizer_role }
 
 pub fn add_routes(edit router: http.Router<Text>) {
   router.write("POST /logout", log_out)
@@ -26,4 +26,22 @@ fn log_in(_: Anyone<NoLimit>, request: Request) -> Response {
 
 fn log_out(caller: SignedIn<Text>, request: Request) -> Response {
   members.log_out(request, caller, database)
+}
+
+// If no account has the name in the settings, this makes it the organizer. Every earlier one is
+// retired in that same change, so a crash can't leave two, or none.
+pub fn appoint_organizer() {
+  members.add_admin_from_env_with(
+    "ORGANIZER_NAME",
+    "ORGANIZER_PASSWORD",
+    database,
+    organizer_role,
+    (draft, appointed) => {
+      for member in draft.tx.members.list().items {
+        if member.role >= organizer_role and member.id != appointed.id {
+          members.disable(edit draft.tx, member.id, members.allowed_by_app(), database)
+        }
+      }
+    },
+  )
 }
