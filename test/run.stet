@@ -5,19 +5,7 @@ import json { Json }
 import settings
 import tasks
 import web
-
-data Login is Json { name: Text, password: Text }
-data Session is Json { token: Text }
-
-data Terms is Json {
-  title: Text,
-  public_scenes: List<Text>,
-  private_scenes: List<Text>,
-  labels: List<Text>,
-}
-
-data Contest is Json { id: Text }
-data Admission is Json { name: Text }
+import ./driver { Terms, open_contest, sign_in, start, upload }
 
 data Receipt is Json {
   number: Int,
@@ -32,40 +20,11 @@ data Counts is Json { items: Int, found: Int, wrong_label: Int }
 data Report is Json { score: F64, totals: Counts }
 data Comparison is Json { ties: Int }
 
-const password = "a long password"
-
 // The largest contest that the limits allow. Its boxes are packed into as few scenes as they can
 // be, all alike and overlapping, which is the most work for matching.
 const name_count = 20_000
 const full_scenes = 500
 const boxes_per_scene = 1_000
-
-// Starts the server, and waits until it says that it's ready.
-fn start(memory: Setting = "1500M", folder: Setting = "data") -> exec.Child {
-  program = settings.program("PROGRAM") else panic("PROGRAM isn't set")
-  options = exec.Start {
-    output: :pipe,
-    error: :inherit,
-    overrides: exec.any_environment(),
-    settings: [
-      exec.EnvVar { name: "ORGANIZER_NAME", value: "olga" },
-      exec.EnvVar { name: "ORGANIZER_PASSWORD", value: password },
-      exec.EnvVar { name: "STET_MEMORY", value: memory },
-      exec.EnvVar { name: "DATA", value: folder },
-    ],
-  }
-
-  :started(server) = exec.start(program, options) else panic("the server didn't start")
-  if Exec.stream(server, :output)?.next() is none { panic("the server didn't start") }
-  server
-}
-
-fn sign_in(url: Url, path: Url, name: Str) -> web.Client {
-  var client = web.Client { site: web.site(url), timeout: 5m }
-  token = client.post_json<Session>(path, json.encode(Login { name, password })).token
-  client.auth = web.bearer_from_secret(copy token, url)
-  client
-}
 
 // Scenes have the longest names allowed, which brings a file close to its limit in bytes.
 fn name(number: Int) -> Text { "{number}".pad_start(100, 'x') }
@@ -83,22 +42,6 @@ fn boxes(right_scenes: Int) -> Text {
   }
 
   file
-}
-
-fn upload(method: Str, file: Str) -> web.Request {
-  web.Request { method, body: :bytes("text/csv", file.bytes) }
-}
-
-// Returns the contest's id.
-fn open_contest(olga: web.Client, terms: Terms, answers: Str, vendors: [Text]) -> Text {
-  id = olga.post_json<Contest>("/contests", json.encode(terms)).id
-  _ = olga.request("/contests/{id}/answers", upload("PUT", answers))
-  for vendor in vendors {
-    _ = olga.post_json<Admission>("/contests/{id}/vendors", json.encode(Admission { name: vendor }))
-  }
-
-  _ = olga.post("/contests/{id}/open", :empty)
-  id
 }
 
 fn set_up(olga: web.Client) -> Text {
@@ -186,6 +129,7 @@ fn retry_as_memory_fills(url: Url) {
   (olga, ann) = (sign_in(url, "/login", "olga"), sign_in(url, "/join", "ann"))
   names = List.filled_by(name_count, number => name(number))
   terms = Terms { title: "Long", public_scenes: ["p"], private_scenes: names[1..], labels: names }
+
   header: Text = "scene,label,left,top,right,bottom,confidence\n"
   lines = names[..25].map(label => "p,{label},0,0,1,1,1\n{names[1]},{label},0,0,1,1,1\n")
   id = open_contest(olga, terms, header + lines.join(""), ["ann"])
