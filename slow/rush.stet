@@ -51,6 +51,16 @@ fn main() {
   file = full_entry()
   id = open_contest(sign_in(url, "/login", "olga"), terms, file, names)
 
-  send_at_once(vendors, id, 40, file)
+  // Each of these is well under four minutes of work, so nobody should be refused.
+  for (count, size) in [
+    (40, file.size),
+    (50, 9_000_000),
+    (300, 1_000_000),
+    (1_000, 200_000),
+    (2_000, 30_000),
+  ] {
+    send_at_once(vendors, id, count, file.first_bytes(size).cut_last('\n').0)
+  }
+
   if exec.stop(server, :term, 10s) is not :exited(0) { panic("the server didn't stop cleanly") }
 }
