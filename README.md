@@ -91,7 +91,16 @@ pixels, from -100,000 to 100,000, and confidences are from 0 to 1. A file can ha
 vendors, and a vendor 100 entries in it. A contest's terms have to fit in 8 MiB of JSON.
 
 Files take turns to be scored: four of 8 MiB or more at once, and only one from each caller. Smaller
-ones count by their size. One that has waited four minutes gets 503 `busy`, and can be sent again.
+ones count by their size, but as at least 1 MiB. One that has waited four minutes for its turn gets
+503 `busy`, and can be sent again.
+
+Uploads share a quarter of the server's memory, which STET_MEMORY sets. When that's in use, a file
+first waits up to four minutes more to be read, and then gets 503 `unavailable`. **So the limit on a
+crowd is what the server can score in four minutes.** Once one file has waited that long to be read,
+others that are waiting with it are refused too, even if they've only just come, and can be sent
+again at once. With `STET_MEMORY=1500M` and four cores, the limit was about 100 entries of 59 MB,
+each with 499,000 overlapping boxes in public scenes. The server also has room for only eight
+connections for each MiB of its memory, or fewer if `ulimit -Hn` is less.
 
 ## Missing labels
 An entry's receipt warns of each label that has an item in a public scene, and no prediction in that
@@ -241,4 +250,6 @@ The tests compare the cutoff and the counts with a plain model.
 - That entries and the ranking survive crashes, a failing disk and races with closing.
 - That the built server, in 1.5 GB, runs the largest contest with its report and comparison.
 - That it accepts 40 entries at once, each of 500,000 boxes in 8 MB, during 200 requests for reports
-  and comparisons. In a rush of larger files, some can get 503 `unavailable` after 30 seconds.
+  and comparisons.
+- That it accepts every entry in rushes that range from 40 of 59 MB to 2,000 of 30 KB. That's too
+  slow for `stet test`, so run slow/rush.stet by hand, as its first lines say.

@@ -18,6 +18,7 @@ import ./leaderboard
 import ./privacy
 import ./reports
 import ./state { database, organizer_role }
+import ./turns
 import ./vendors
 
 // `unsealed_answers` is the only way to read the private answers, and only the final scoring calls
@@ -47,7 +48,14 @@ fn main() {
   system.private_file_modes()  // so that this machine's other users can't read the answers
   host = settings.host("HOST") else "127.0.0.1"
   port = settings.port("PORT") else 8080
-  http_config = http.Config { max_body: 65_536, logged_params: ["id"], staff_role: organizer_role }
+  http_config = http.Config {
+    max_body: 65_536,
+    logged_params: ["id"],
+    staff_role: organizer_role,
+
+    // In a rush, a large file waits for the memory to be read into, before it can wait for a turn.
+    queue_timeout: turns.max_wait,
+  }
 
   // Check the settings first, since opening the data may upgrade it, and that can't be undone.
   http_config.validate(host)

@@ -8,11 +8,15 @@ import server/slots
 // same.
 const full_file = 8 << 20
 
+// A smaller file counts as this size. Otherwise hundreds would get a turn together, and
+// `request.compute` would refuse most of them instead of making them wait.
+const small_file = 1 << 20
+
 // Four full files run at once, which leaves some room for small ones to go past them.
 const max_running_bytes = 4 * full_file + full_file / 2
 
 // This leaves a minute of the route's time limit for the work.
-const max_wait = 4m
+pub const max_wait = 4m
 
 // The turn lasts until the result is saved, since that's large too.
 pub fn compute_and_save<R: Copy + Owned>(
@@ -27,7 +31,7 @@ pub fn compute_and_save<R: Copy + Owned>(
 fn in_turn<R: Owned>(file_size: Size, work: fn() -> R fails error.Error) -> R {
   slots.run_when_free_by_size(
     "uploads",
-    min(file_size, full_file),
+    file_size.clamp(small_file, full_file),
     max_running_bytes,
     max_wait,
     max_per_tenant: full_file,

@@ -14,6 +14,10 @@ test "one caller's large files run one at a time, and small ones together" {
   expect endings([1 << 20, 1 << 20, 0]) == ["100 s", "100 s", "100 s"]
 }
 
+test "even empty files take turns" {
+  expect endings(List.filled(9, 0)).sorted() == List.filled(8, Text("100 s")) + ["200 s"]
+}
+
 test "a file that has waited for four minutes is refused" {
   expect endings(List.filled(4, 8 << 20)).sorted() == ["100 s", "200 s", "300 s", "error 503"]
 }
