@@ -1288,6 +1288,30 @@ test "whatever fails as an organizer is replaced, there's exactly one" {
   })
 }
 
+// Lines for a row of boxes in the private scene.
+fn row_of_milk(count: Size, top: Int) -> Text {
+  List.filled_by(count, k => "a,milk,{20 * k},{top},{20 * k + 10},{top + 10},0.9\n").join("")
+}
+
+test "two vendors whose average precision is exactly 1/128 tie" {
+  with_server(() => {
+    (olga, ann, bob) = (log_in("olga"), sign_up("ann"), sign_up("bob"))
+    header = finding(0, 0)
+    truth = header + "p,milk,0,0,10,10,0.9\n" + row_of_milk(128, 0)
+    contest = open_with(olga, milk_terms, truth, ["ann", "bob"])
+    expect enter(ann, contest, header + row_of_milk(1, 0)).status() == 201
+    expect enter(bob, contest, header + row_of_milk(3, 0) + row_of_milk(6, 50)).status() == 201
+
+    finish(olga, contest)
+    expect final_places(contest) == "1 ann 0.007813, 1 bob 0.007813"
+    for name in ["ann", "bob"] {
+      expect olga.get("{contest}/report?vendor={name}").json_at("score") == "0.007813"
+    }
+
+    expect tally_in(olga.get("{contest}/comparison?vendor=ann&against=bob")) == "(0,0,10) unclear"
+  })
+}
+
 // Each vendor has a contest of their own, which no other vendor has been admitted to.
 fn set_up_vendor(name: Str) -> Customer {
   (olga, vendor) = (log_in("olga"), sign_up(name))
