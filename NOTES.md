@@ -18,8 +18,8 @@ None.
    see my report, and only an organizer a comparison.
 8. A report adds up. Each kept prediction is counted exactly once, no label has more found than it
    has items, the rows sum to the totals, and what's kept reaches the precision that I asked for.
-9. At the contest's own overlap, my report's score is my score in the ranking. Asking never changes
-   that ranking.
+9. At the contest's own overlap, my report's score is my score in the ranking, even if an earlier
+   version saved that. Asking never changes that ranking.
 10. There are no false warnings. Each label on my receipt has a true item, and no prediction in that
     entry, and is listed once.
 11. A missing label is only a warning. It never changes whether my entry is accepted, what it scores

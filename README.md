@@ -222,8 +222,9 @@ what was scored is what's stored. That ties are listed by name is only tested. S
 scoring finishes, and it can stall if the server's memory is full (see REVIEWS.md).
 
 **Reports and comparisons.** Proved:
-- A report is of the vendor's entry to rank, and its score is that entry's usual score on the
-  private answers, at the overlap that was asked for or else the contest's own.
+- A report is of the vendor's entry to rank, at the overlap that was asked for or else the contest's
+  own. At the contest's own, its score is the one saved for the ranking. At any other, it's that
+  entry's usual score on the private answers.
 - Its five counts add up to the number of private scenes' predictions at or above the cutoff, and
   `items` to the number of private items. No row has more found than items, the rows sum to the
   totals, and what's kept reaches the precision.

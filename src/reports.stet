@@ -29,6 +29,7 @@ fn account_id(name: Str) -> Text? { database.members().any_by_name(name)?.id }
 data RankedEntry {
   vendor: Text,
   number: Int,
+  final_score: Score,
   predictions: Frozen<List<Prediction>>,
   answers: Frozen<Answers>,
 }
@@ -58,6 +59,7 @@ fn ranked_entry(state: State, id: Str, account: Text?) -> RankedEntry {
   RankedEntry {
     vendor,
     number: key.2,
+    final_score: state.final_scores.get((id, key.1)) else panic("a ranked vendor has a score"),
     predictions: state.predictions.get(key) else panic("an entry is never removed"),
     answers: state.unsealed_answers(id) else panic("a contest that has a ranking has closed"),
   }
@@ -116,13 +118,19 @@ fn allowed_subject(asker: MaybeStaff<Text>, id: Str, subject: Later<Subject>) ->
 }
 
 pub fn report(state: State, id: Str, account: Text?, asked: ReportOptions) -> Report {
-  // It's the breakdown of the vendor's ranked entry, on their contest's private answers.
+  // It's the breakdown of the vendor's ranked entry, on their contest's private answers. At the
+  // contest's own overlap, its score is the one in the ranking.
   claim if succeeds {
     account is some(vendor_id)
       and state.vendors.row((id, vendor_id))?.entry_to_rank() == result.entry
       and state.predictions.row((id, vendor_id, result.entry)) is some(boxes)
       and state.unsealed_answers(id) is some(answers)
       and result.shows(Breakdown(answers, boxes, result.overlap, asked.precision))
+      and if state.contests.row(id)?.min_overlap == result.overlap {
+        state.final_scores.row((id, vendor_id)) == result.score
+      } else {
+        result.score == scoring.score(answers, boxes, result.overlap)
+      }
   }
 
   claim if succeeds {
@@ -130,7 +138,8 @@ pub fn report(state: State, id: Str, account: Text?, asked: ReportOptions) -> Re
   }
 
   entry = ranked_entry(state, id, account)
-  overlap = asked.overlap else state.contest(id).min_overlap
+  own_overlap = state.contest(id).min_overlap
+  overlap = asked.overlap else own_overlap
   explained = Breakdown(entry.answers, entry.predictions, overlap, asked.precision)
   catalog = state.catalog(id)
   Report {
@@ -139,7 +148,9 @@ pub fn report(state: State, id: Str, account: Text?, asked: ReportOptions) -> Re
     precision: asked.precision,
     overlap,
     cutoff: explained.cutoff.map(confidence => Billionths.units(confidence)),
-    score: explained.score,
+
+    // An earlier version may have saved a score that it rounded the other way.
+    score: if overlap == own_overlap { entry.final_score } else { explained.score },
     totals: explained.totals,
     labels: explained.rows.map(row => {
       LabelRow { label: catalog.labels[row.label], counts: Flat(row.counts) }
@@ -149,7 +160,7 @@ pub fn report(state: State, id: Str, account: Text?, asked: ReportOptions) -> Re
 }
 
 spec fn Report.shows(self, explained: Breakdown) -> Bool {
-  (@score, @totals) == (explained.score, explained.totals)
+  @totals == explained.totals
     and @cutoff?.units == explained.cutoff
     and @labels.map(row => row.counts.value) == explained.rows.map(row => row.counts)
 }
