@@ -62,6 +62,8 @@ None.
   without those two fields. An `idempotency-key` lasts a day.
 - If a prediction overlaps two items equally, it's aimed at the one whose (left, top, right, bottom)
   is least.
+- A score that an earlier version saved stays as it is, even if it was halfway and rounded down. A
+  comparison is always worked out afresh, so it can tie two vendors whom such a ranking splits.
 - Equal scores share a rank, and are listed by name. A vendor who never entered isn't listed.
 - A vendor may change their choice until closing. Once they've chosen, a better entry doesn't
   replace it.

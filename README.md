@@ -118,6 +118,8 @@ the private answers. So to have vendors warned of a label, give it an item in a 
 3. The score is the interpolated average precision over all labels together, to six places. At each
    level of confidence, precision is the share of predictions at or above it that found an item.
    Each item earns the best precision among the levels at which it's found, or 0 if it never is.
+   The mean goes to the nearest millionth, and exactly halfway always rounds up. One that's less
+   than a trillionth below halfway may round up too.
 4. An entry takes over a vendor's public score if it's their first, or if it beats the entry that
    holds it by at least `step`. The public score is shown rounded down to a multiple of `step`.
 
@@ -166,12 +168,13 @@ route or job, but don't look again at rows already saved. Throughout, these are 
 - A prediction is aimed at an item whenever one fits it, and none that fits overlaps it more.
 - No item is credited to two predictions, and a repeated box is a false alarm. An item that any
   prediction is aimed at is credited, and to the most confident of them.
-- The score is step 3's average precision, with each precision cut to twelve places. Every
+- The score is step 3's average precision, with each precision rounded up to twelve places. Every
   prediction for the scenes being scored counts in it, so a duplicate costs what any false alarm
   does. Predictions for other scenes never change it.
 
 Whether a prediction's label and overlap fit an item, and which of two it overlaps more, are only
-tested. The tests compare with a plain model that counts cells, at every `min_overlap`.
+tested. The tests compare with a plain model that counts cells, at every `min_overlap`. That twelve
+places give step 3's rounding is only tested too, against exact fractions.
 
 **The order of lines.** Proved: two accepted files with the same header, and the same lines below it
 in any order, get the same score. Each line that isn't blank gives one prediction, whatever the

@@ -5,7 +5,8 @@ import ./matching { Answers, ItemId, Prediction, is_ranked, match_items }
 pub type Millionths = Decimal(6)
 pub type Score = Millionths where 0 <= it <= 1
 
-// Precision is worked out to twelve places, six more than a score keeps.
+// Precision is worked out to twelve places, six more than a score keeps. It's rounded up, so that a
+// mean that's exactly halfway between two millionths never falls short and rounds down.
 const full_precision = 1_000_000_000_000
 
 // Predictions for scenes that these answers don't cover are left out.
@@ -101,7 +102,7 @@ fn sum_of_precisions(ranked: [Prediction], matches: [ItemId?]) -> Int {
     // count.
     if ranked.get(at + 1)?.confidence != prediction.confidence {
       proof level_is_a_prefix(ranked, matches, at)
-      best_precision = max(best_precision, found * full_precision / (at + 1))
+      best_precision = max(best_precision, (found * full_precision).ceil_div(at + 1))
     }
 
     if matches[at] is not none {
@@ -128,7 +129,7 @@ spec fn precision(ranked: [Prediction], matches: [ItemId?], confidence: Int) -> 
   predicted = range_list(0, ranked.size).count(i => ranked[i].confidence >= confidence)
   found = range_list(0, ranked.size)
     .count(i => ranked[i].confidence >= confidence and matches.get(i) is some(some(_)))
-  if predicted == 0 { 0 } else { found * full_precision / predicted }
+  if predicted == 0 { 0 } else { (found * full_precision).ceil_div(predicted) }
 }
 
 // The best precision at the confidence of this prediction, or of any that's ranked below it.
@@ -160,7 +161,7 @@ proof fn level_is_a_prefix(ranked: [Prediction], matches: [ItemId?], last: Int) 
   require is_ranked(ranked) and matches.size == ranked.size and 0 <= last < ranked.size
   require ranked.get(last + 1)?.confidence != ranked[last].confidence
   claim precision(ranked, matches, ranked[last].confidence)
-    == matches[..last + 1].count(item => item is not none) * full_precision / (last + 1)
+    == (matches[..last + 1].count(item => item is not none) * full_precision).ceil_div(last + 1)
 
   confidence = ranked[last].confidence
 
