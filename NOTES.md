@@ -27,6 +27,7 @@ None.
 12. Whatever name I could join with, I can be admitted, enter, be ranked and read my own report, and
     no rival can read it.
 13. A retired organizer can never act again, and replacing one changes no contest, entry or score.
+    That's kept for each copy of the data by itself, so README.md says how to start an older backup.
 
 ## Other rules
 - Precision is taken over all labels together, and not averaged by label. Every item weighs the

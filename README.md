@@ -57,6 +57,50 @@ with that of an existing account, even a retired one, changes nothing. Nor does 
 password couldn't be used to join, such as a password of under 8 characters. In each of those cases
 the server still starts, with the organizer that it had.
 
+## Backing up, restoring and moving the data
+**To back up,** stop the server with Ctrl-C or `kill`, and wait until it has exited. Then archive the
+whole data folder, which is data/ here. This uses GNU's `tar` and `mv`:
+
+```sh
+(umask 077 && tar -czf backup.part -C data .) && tar -dzf backup.part -C data &&
+  sync -f backup.part && mv backup.part backup.tar.gz && echo "Backed up"
+```
+
+The backup is finished only if that prints "Backed up". Start the server again, and keep
+backup.tar.gz on another disk. Keep it as secret as the answers, which are in it.
+
+**To restore,** stop the server if it's running, and unpack the backup into a new folder:
+
+```sh
+part=$(mktemp -d unfinished.XXXXXX) && tar -xzf backup.tar.gz -C "$part" &&
+  sync -f "$part" && mv -T "$part" restored && echo "Restored"
+```
+
+That fails if the archive was cut short, or if restored/ already has files. In that case, delete the
+unfinished folder. Once it has printed "Restored", start the server on the new one:
+
+```sh
+DATA=restored DATA_THERE=1 tmp/main
+```
+
+With DATA_THERE, the server refuses to start on a folder that has no data. Everything is as it was
+at the backup, including accounts and tokens. **So a backup from before you replaced an organizer
+still has the old one.** Add your current ORGANIZER_NAME and ORGANIZER_PASSWORD to that first start,
+and it retires them before it takes a request.
+
+**To move the data,** back it up and leave the server stopped, so that no entry is left behind. Take
+backup.tar.gz to the new place, and restore it there.
+
+**An unfinished copy can start with entries missing,** since the server can't always tell it from a
+crash. That's the risk in copying the folder in another way, or while the server runs. No reply says
+that anything is lost. The log, on standard error, then has a line like this:
+
+    journal: state has 11320 valid bytes. The 19 bytes after them weren't complete lines, so they're being removed. They were saved in state.torn
+
+If the copy ends just between two writes, even the log shows nothing. When the server can tell, it
+exits with code 4, and says that the journal "is cut short" or "is damaged". If a copy gives any of
+those messages, stop using it, and restore the backup again.
+
 ## Routes
 A contest's phase goes from `draft` to `open` to `closed`.
 
@@ -251,6 +295,9 @@ The tests compare the cutoff and the counts with a plain model.
 
 **Also only tested:**
 - That no other route shows a vendor another's entries.
+- That any name that can join works for admission, reports and comparisons.
+- That a new organizer retires every earlier one for good, and changes no contest, entry or score.
+- That the steps above back up and restore the data, and refuse a backup that was cut short.
 - That entries and the ranking survive crashes, a failing disk and races with closing.
 - That the built server, in 1.5 GB, runs the largest contest with its report and comparison.
 - That it accepts 40 entries at once, each of 500,000 boxes in 8 MB, during 200 requests for reports
