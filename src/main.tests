@@ -10,12 +10,16 @@ import server/two_worlds
 with scenarios
 
 fn with_server(scene: fn()) {
-  scenarios.run(main, settings: ["ORGANIZER_NAME=olga", "ORGANIZER_PASSWORD=olga password"], scene)
+  scenarios.run(
+    main,
+    settings: ["ORGANIZER_NAME=olga", "ORGANIZER_PASSWORD=olga picks bins"],
+    scene,
+  )
 }
 
 fn send_password(path: Str, name: Str) -> Reply {
   encoded = name.percent_encode()
-  anonymous().post(path, "name={encoded}&password={encoded}+password", :form)
+  anonymous().post(path, "name={encoded}&password={encoded}+picks+bins", :form)
 }
 
 fn sign_up(name: Str) -> TestClient { as_user(name).with_login(send_password("/join", name)) }
@@ -1139,6 +1143,14 @@ test "vendors whose names have an @ are admitted, ranked, reported on and compar
   })
 }
 
+test "a vendor whose whole name is @ is admitted" {
+  with_server(() => {
+    vendor = sign_up("@")
+    contest = open_with(log_in("olga"), milk_terms, full_entry, ["@"])
+    expect enter(vendor, contest, full_entry).status() == 201
+  })
+}
+
 // What an address, a query, JSON or a change of case might treat specially.
 const name_parts: List<Text> = [
   "ann",
@@ -1168,6 +1180,11 @@ test "whatever name a vendor joins with, they take part, and no rival reads thei
   name = parts.map(at => name_parts[at]).join("")
   rivals_name = name + name_parts[rivals_ending]
   with_server(() => {
+    if name.starts_with(" ") {
+      expect send_password("/join", name).text_at("error") == "bad_name"
+      return
+    }
+
     (olga, vendor, rival) = (log_in("olga"), sign_up(name), sign_up(rivals_name))
     start([])
     contest = open_with(olga, milk_terms, full_entry, [name.upper_ascii(), rivals_name])
@@ -1188,7 +1205,7 @@ test "whatever name a vendor joins with, they take part, and no rival reads thei
 }
 
 fn restart_with_organizer(name: Str?) {
-  password: Text = "ORGANIZER_PASSWORD={name else "some"} password"
+  password: Text = "ORGANIZER_PASSWORD={name else "some"} picks bins"
   if name is some(given) { start(["ORGANIZER_NAME={given}", password]) } else { start([password]) }
 }
 
