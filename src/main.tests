@@ -4,8 +4,13 @@ import random
 import tasks
 import server/access_test { Customer }
 import server/request_search
-import server/scenarios { Reply, TestClient, anonymous, as_user, becomes_true, kill, start, wait }
+import server/scenarios { Reply, TestClient, anonymous, becomes_true, kill, start, wait }
 import server/two_worlds
+import ./end_to_end/fixtures { answers, finding, full_entry, milk_terms, terms }
+import ./end_to_end/steps {
+  admit, choose, draft_contest, enter, final_places, finish, log_in, open_contest, open_with,
+  places_in, send_password, sign_up, tally_in,
+}
 
 with scenarios
 
@@ -15,83 +20,6 @@ fn with_server(scene: fn()) {
     settings: ["ORGANIZER_NAME=olga", "ORGANIZER_PASSWORD=olga picks bins"],
     scene,
   )
-}
-
-fn send_password(path: Str, name: Str) -> Reply {
-  encoded = name.percent_encode()
-  anonymous().post(path, "name={encoded}&password={encoded}+picks+bins", :form)
-}
-
-fn sign_up(name: Str) -> TestClient { as_user(name).with_login(send_password("/join", name)) }
-fn log_in(name: Str) -> TestClient { as_user(name).with_login(send_password("/login", name)) }
-
-const terms = """
-  \{"title":"Bins","public_scenes":["bin-2"],"private_scenes":["bin-3","bin-1"],
-  "labels":["tea","milk"]}
-  """
-
-// The public scene has four cartons of milk in a row, and each private scene has one tea.
-const answers = """
-  scene,label,left,top,right,bottom
-  bin-2,milk,0,0,10,10
-  bin-2,milk,10,0,20,10
-  bin-2,milk,20,0,30,10
-  bin-2,milk,30,0,40,10
-  bin-1,tea,0,0,10,10
-  bin-3,tea,0,0,10,10
-  """
-
-// Returns the new contest's path.
-fn draft_contest(organizer: TestClient) -> Text {
-  "/contests/{organizer.post("/contests", terms).text_at("id")}"
-}
-
-fn admit(organizer: TestClient, contest: Str, name: Str) -> Reply {
-  organizer.post("{contest}/vendors", json.object().put("name", name).finish())
-}
-
-// The vendors must have signed up.
-fn open_contest(organizer: TestClient, vendors: [Str], setting: Str = "") -> Text {
-  open_with(organizer, terms.replace("}", "{setting}}"), answers, vendors)
-}
-
-fn open_with(organizer: TestClient, own_terms: Str, own_answers: Str, vendors: [Str]) -> Text {
-  contest = "/contests/{organizer.post("/contests", own_terms).text_at("id")}"
-  expect organizer.put("{contest}/answers", own_answers, :text).status() == 204
-  for name in vendors { expect admit(organizer, contest, name).status() == 201 }
-  expect organizer.post("{contest}/open", "").status() == 200
-  contest
-}
-
-// An entry that finds this many of the four public items, and of the two private ones.
-fn finding(public: Int, private: Int) -> Text {
-  lines = answers.lines()
-  found = lines[1..1 + public] + lines[5..5 + private]
-  "{lines[0]},confidence\n" + found.map(line => "{line},0.9\n").join("")
-}
-
-fn enter(vendor: TestClient, contest: Str, file: Str) -> Reply {
-  vendor.post("{contest}/entries", file, :text)
-}
-
-fn choose(vendor: TestClient, contest: Str, entry: Int) -> Reply {
-  vendor.put("{contest}/choice", json.object().put("entry", entry).finish())
-}
-
-// The places in a leaderboard or a ranking, on one line.
-fn places_in(reply: Reply) -> Text {
-  List
-    .filled_by(reply.int_at("places.size"), at => {
-      place = "places.{at}"
-      "{reply.int_at("{place}.rank")} {reply.text_at("{place}.vendor")} {reply.json_at("{place}.score")}"
-    })
-    .join(", ")
-}
-
-// Waits for the final scores, and returns the places.
-fn final_places(contest: Str) -> Text {
-  expect becomes_true(1h, () => anonymous().get("{contest}/ranking").status() == 200)
-  places_in(anonymous().get("{contest}/ranking"))
 }
 
 test "only an organizer creates a contest" {
@@ -762,11 +690,6 @@ fn Groceries.new(anns_entry: Str = anns_groceries) -> Groceries {
   Groceries { contest, olga, ann, cyd }
 }
 
-fn finish(organizer: TestClient, contest: Str) {
-  expect organizer.post("{contest}/close", "").status() == 202
-  _ = final_places(contest)
-}
-
 fn counts_at(report: Reply, path: Str) -> Text {
   columns = ["items", "found", "duplicate", "wrong_label", "loose", "stray"]
   "({columns.map(column => report.json_at("{path}.{column}")).join(",")})"
@@ -901,11 +824,6 @@ test "a report needs the ranking, and a vendor who's in it" {
       expect asker.get("/contests/other/report?vendor={name}").status() == 404
     }
   })
-}
-
-fn tally_in(comparison: Reply) -> Text {
-  tally = ["wins", "losses", "ties"].map(field => comparison.json_at(field)).join(",")
-  "({tally}) {comparison.text_at("verdict")}"
 }
 
 test "a comparison counts the groups that each ranked entry wins, at any overlap" {
@@ -1110,15 +1028,6 @@ test "a retry's receipt is marked as a repeat, and its key can't be used for ano
     expect enter(ann, contest, finding(1, 0)).text_at("error") == "key_reused"
   })
 }
-
-const milk_terms = `{"title":"Milk","public_scenes":["p"],"private_scenes":["a"],"labels":["milk"]}`
-
-// It serves as the answers too.
-const full_entry = """
-  scene,label,left,top,right,bottom,confidence
-  p,milk,0,0,10,10,0.9
-  a,milk,0,0,10,10,0.9
-  """
 
 test "vendors whose names have an @ are admitted, ranked, reported on and compared" {
   with_server(() => {
