@@ -6,9 +6,11 @@ import server/access_test { Customer }
 import server/request_search
 import server/scenarios { Reply, TestClient, anonymous, becomes_true, kill, start, wait }
 import server/two_worlds
-import ./end_to_end/fixtures { answers, finding, full_entry, milk_terms, terms }
+import ./end_to_end/fixtures {
+  Terms, answers_header, bin_answers, bin_terms, entry_header, finding, milk_entry, milk_terms,
+}
 import ./end_to_end/steps {
-  admit, choose, draft_contest, enter, final_places, finish, log_in, open_contest, open_with,
+  admit, choose, create, draft_contest, enter, final_places, finish, log_in, open_contest,
   places_in, send_password, sign_up, tally_in,
 }
 
@@ -24,15 +26,15 @@ fn with_server(scene: fn()) {
 
 test "only an organizer creates a contest" {
   with_server(() => {
-    expect anonymous().post("/contests", terms).status() == 401
-    expect sign_up("ann").post("/contests", terms).status() == 403
-    expect log_in("olga").post("/contests", terms).text_at("phase") == "draft"
+    expect create(anonymous()).status() == 401
+    expect create(sign_up("ann")).status() == 403
+    expect create(log_in("olga")).text_at("phase") == "draft"
   })
 }
 
 test "anyone can read a contest's terms, but not which scenes are public" {
   with_server(() => {
-    id = log_in("olga").post("/contests", terms).text_at("id")
+    id = create(log_in("olga")).text_at("id")
     expect anonymous().get("/contests").text_at("contests.0.id") == id
     expect anonymous().get("/contests/{id}").body
       == `{"id":"`
@@ -46,7 +48,7 @@ test "anyone can read a contest's terms, but not which scenes are public" {
 test "the pages list each contest once" {
   with_server(() => {
     olga = log_in("olga")
-    ids = List.filled_by(3, _ => olga.post("/contests", terms).text_at("id"))
+    ids = List.filled_by(3, _ => create(olga).text_at("id"))
     first = anonymous().get("/contests?limit=2")
     last = anonymous().get("/contests?limit=2&from={first.text_at("next")}")
     expect first.int_at("contests.size") == 2 and last.int_at("contests.size") == 1
@@ -58,10 +60,14 @@ test "the pages list each contest once" {
 test "terms that make no sense are refused" {
   with_server(() => {
     olga = log_in("olga")
-    expect olga.post("/contests", terms.replace("bin-3", "bin-2")).status() == 400
-    expect olga.post("/contests", terms.replace("bin-3", `bin\n3`)).status() == 400
-    for setting in [`"min_overlap":0`, `"min_overlap":1.01`, `"step":0`] {
-      expect olga.post("/contests", terms.replace("}", ",{setting}}")).status() == 400
+    for terms in [
+      Terms { ..bin_terms, private_scenes: ["bin-2", "bin-1"] },  // bin-2 is public too.
+      Terms { ..bin_terms, private_scenes: ["bin\n3", "bin-1"] },
+      Terms { ..bin_terms, min_overlap: 0.0 },
+      Terms { ..bin_terms, min_overlap: 1.01 },
+      Terms { ..bin_terms, step: 0.0 },
+    ] {
+      expect create(olga, terms).status() == 400
     }
 
     expect olga.get("/contests").int_at("contests.size") == 0
@@ -72,20 +78,20 @@ test "a contest opens once it has answers, which can then no longer be replaced"
   with_server(() => {
     (olga, ann) = (log_in("olga"), sign_up("ann"))
     contest = draft_contest(olga)
-    refused = olga.put("{contest}/answers", answers.replace("tea", "rice"), :text)
+    refused = olga.put("{contest}/answers", bin_answers.replace("tea", "rice"), :text)
     expect refused.status() == 400
     expect refused.text_at("message") == "line 6: the contest has no such label"
     expect olga.post("{contest}/open", "").text_at("error") == "no_answers"
 
-    expect ann.put("{contest}/answers", answers, :text).status() == 403
+    expect ann.put("{contest}/answers", bin_answers, :text).status() == 403
     for _ in 0..2 {
-      expect olga.put("{contest}/answers", answers, :text).status() == 204
+      expect olga.put("{contest}/answers", bin_answers, :text).status() == 204
     }
 
     expect ann.post("{contest}/open", "").status() == 403
     expect olga.post("{contest}/open", "").text_at("phase") == "open"
 
-    expect olga.put("{contest}/answers", answers, :text).text_at("error") == "wrong_phase"
+    expect olga.put("{contest}/answers", bin_answers, :text).text_at("error") == "wrong_phase"
     expect olga.post("{contest}/open", "").text_at("error") == "wrong_phase"
   })
 }
@@ -108,7 +114,7 @@ test "the organizer admits each vendor once, and can't be one" {
 test "a vendor's public score moves only on a clear gain" {
   with_server(() => {
     ann = sign_up("ann")
-    contest = open_contest(log_in("olga"), ["ann"], `,"step":0.3`)
+    contest = open_contest(log_in("olga"), ["ann"], Terms { ..bin_terms, step: 0.3 })
     expect ann.get("{contest}/entries").json_at("public_score") == "null"
     expect enter(ann, contest, finding(2, 0)).body
       == `{"number":1,"moved_public_score":true,"public_score":0.300000,`
@@ -136,16 +142,16 @@ test "a contest's own overlap decides what's a match, before and after closing" 
     (olga, ann) = (log_in("olga"), sign_up("ann"))
 
     // One box overlaps its item by 0.6 and the other by 0.3, on each side.
-    loose = finding(0, 0)
+    loose = entry_header
       + "bin-2,milk,0,0,6,10,1\nbin-2,milk,10,0,20,3,0.9\n"
       + "bin-1,tea,0,0,6,10,1\nbin-3,tea,0,0,10,3,0.9\n"
     cases = [
-      ("", "0.250000", "0.500000"),
-      (`,"min_overlap":0.75`, "0.000000", "0.000000"),
-      (`,"min_overlap":0.3`, "0.500000", "1.000000"),
+      (bin_terms, "0.250000", "0.500000"),
+      (Terms { ..bin_terms, min_overlap: 0.75 }, "0.000000", "0.000000"),
+      (Terms { ..bin_terms, min_overlap: 0.3 }, "0.500000", "1.000000"),
     ]
 
-    contests = cases.map(((setting, _, _)) => open_contest(olga, ["ann"], setting))
+    contests = cases.map(((terms, _, _)) => open_contest(olga, ["ann"], terms))
     for at, (_, public, private) in cases {
       expect enter(ann, contests[at], loose).json_at("public_score") == public
       expect olga.post("{contests[at]}/close", "").status() == 202
@@ -162,7 +168,7 @@ test "an entry needs an admitted vendor, an open contest and a valid file" {
     expect admit(olga, draft, "ann").status() == 201
     expect enter(ann, draft, finding(1, 1)).text_at("error") == "wrong_phase"
     expect enter(ann, "/contests/other", finding(1, 1)).status() == 404
-    expect enter(ann, contest, answers).status() == 400
+    expect enter(ann, contest, bin_answers).status() == 400
     expect enter(anonymous(), contest, finding(1, 1)).status() == 401
     for outsider in [bo, olga] {
       expect enter(outsider, contest, finding(1, 1)).text_at("error") == "not_a_vendor"
@@ -215,7 +221,7 @@ test "the leaderboard shows rounded scores, and doesn't break a tie by the exact
   with_server(() => {
     (olga, ann, bo, cy) = (log_in("olga"), sign_up("ann"), sign_up("bo"), sign_up("cy"))
     _ = sign_up("dee")
-    contest = open_contest(olga, ["ann", "bo", "cy", "dee"], `,"step":0.4`)
+    contest = open_contest(olga, ["ann", "bo", "cy", "dee"], Terms { ..bin_terms, step: 0.4 })
     other = open_contest(olga, ["ann"])
     for (vendor, found) in [(bo, 3), (ann, 2), (cy, 4)] {
       expect enter(vendor, contest, finding(found, 0)).status() == 201
@@ -277,7 +283,11 @@ test "entries are scored on the last answers that were accepted" {
   with_server(() => {
     (olga, ann) = (log_in("olga"), sign_up("ann"))
     contest = draft_contest(olga)
-    files = [answers.replace(",0,", ",9,"), Text(answers), answers.replace("tea", "rice")]
+    files = [
+      bin_answers.replace(",0,", ",9,"),
+      Text(bin_answers),
+      bin_answers.replace("tea", "rice"),
+    ]
     expect files.map(file => olga.put("{contest}/answers", file, :text).status()) == [204, 204, 400]
     expect admit(olga, contest, "ann").status() == 201
     expect olga.post("{contest}/open", "").status() == 200
@@ -301,7 +311,7 @@ test "a closed contest takes nothing more, but a retry of an entry gets its rece
       enter(ann, contest, finding(4, 2)),
       choose(ann, contest, 1),
       admit(olga, contest, "bo"),
-      olga.put("{contest}/answers", answers, :text),
+      olga.put("{contest}/answers", bin_answers, :text),
       olga.post("{contest}/open", ""),
       olga.post("{contest}/close", ""),
     ]
@@ -345,7 +355,7 @@ test "a contest can have 1,000 vendors, and ranks them all" {
 // These differ from `answers` in the private items' boxes, labels and number, and in which bins are
 // empty.
 fn other_private_answers() -> Text {
-  answers
+  bin_answers
     .replace("bin-1,tea,0,0,10,10", "bin-3,milk,5,5,9,9")
     .replace("bin-3,tea,0,0,10,10", "bin-3,milk,0,0,10,10\nbin-3,milk,50,0,60,10")
 }
@@ -377,7 +387,7 @@ fn bad_files() -> List<Text> {
       files.push("{finding(1, 2)}{scene},{rest}")
     }
 
-    files.push(finding(0, 0) + "{scene},tea,0,0,10,10,1\n".repeat(1_001))
+    files.push(entry_header + "{scene},tea,0,0,10,10,1\n".repeat(1_001))
   }
 
   files
@@ -425,7 +435,7 @@ test "before closing, not even the organizer is shown anything that depends on t
   with_server(() => {
     (olga, ann) = (log_in("olga"), sign_up("ann"))
     var shown = List<List<Text>>(), rankings = List<Text>()
-    for file in [Text(answers), other_private_answers()] {
+    for file in [Text(bin_answers), other_private_answers()] {
       (contest, replies) = shown_before_closing(olga, ann, file, finding(2, 2))
       shown.push(replies)
       expect olga.post("{contest}/close", "").status() == 202
@@ -455,16 +465,15 @@ test "whatever the private answers are, the same is shown before closing" (
   set_time_limit(120s)
 
   // The private lines are mixed in among the public ones, and Ann sends them all as an entry too.
-  usual = answers.lines()
-  var lines = usual[1..5].map(line => Text(line)), rng = random.new(seed)
+  var lines = bin_answers.lines()[1..5].map(line => Text(line)), rng = random.new(seed)
   for item in [first] + rest { lines.push_unique(item.line()) }
   rng.shuffle(edit lines)
-  probe = finding(0, 0) + lines.map(line => "{line},1\n").join("")
+  probe = entry_header + lines.map(line => "{line},1\n").join("")
 
   with_server(() => {
     (olga, ann) = (log_in("olga"), sign_up("ann"))
-    expect shown_before_closing(olga, ann, "{usual[0]}\n{lines.join("\n")}", probe).1
-      == shown_before_closing(olga, ann, answers, probe).1
+    expect shown_before_closing(olga, ann, answers_header + lines.join("\n"), probe).1
+      == shown_before_closing(olga, ann, bin_answers, probe).1
   })
 }
 
@@ -481,7 +490,7 @@ test "before closing, no route shows a vendor anything that depends on the priva
       outsiders: [ann, anonymous()],
       () => {
         expect admit(olga, contest, "bo").status() == 201
-        olga.put("{contest}/answers", answers, :text)
+        olga.put("{contest}/answers", bin_answers, :text)
       },
       () => olga.put("{contest}/answers", other_private_answers(), :text),
     )
@@ -494,7 +503,7 @@ test "before closing, no route shows a vendor anything that depends on the priva
 test "an entry scores the same with its lines in any order" {
   with_server(() => {
     (olga, ann, bo) = (log_in("olga"), sign_up("ann"), sign_up("bo"))
-    contest = open_contest(olga, ["ann", "bo"], `,"step":0.001`)
+    contest = open_contest(olga, ["ann", "bo"], Terms { ..bin_terms, step: 0.001 })
 
     // On each side, a hit ties with a false alarm and with its own duplicate.
     lines: List<Text> = [
@@ -506,8 +515,8 @@ test "an entry scores the same with its lines in any order" {
       "bin-3,milk,0,0,10,10,0.5",
     ]
 
-    _ = enter(ann, contest, finding(0, 0) + lines.join("\n"))
-    _ = enter(bo, contest, finding(0, 0) + lines.reversed().join("\n"))
+    _ = enter(ann, contest, entry_header + lines.join("\n"))
+    _ = enter(bo, contest, entry_header + lines.reversed().join("\n"))
     expect places_in(anonymous().get("{contest}/leaderboard")) == "1 ann 0.083000, 1 bo 0.083000"
     expect olga.post("{contest}/close", "").status() == 202
     expect final_places(contest) == "1 ann 0.166667, 1 bo 0.166667"
@@ -538,7 +547,7 @@ test "the leaderboard and the ranking agree with a plain list of entries" (actio
   set_time_limit(120s)
   with_server(() => {
     (olga, clients) = (log_in("olga"), [sign_up("ann"), sign_up("bo")])
-    contest = open_contest(olga, ["ann", "bo"], `,"step":0.3`)
+    contest = open_contest(olga, ["ann", "bo"], Terms { ..bin_terms, step: 0.3 })
     var model = [ModelVendor {}, ModelVendor {}]
     for action in actions {
       match action {
@@ -644,10 +653,12 @@ test "whatever fails at closing, the ranking is shown whole or not at all" {
   })
 }
 
-const grocery_terms = """
-  \{"title":"Groceries","public_scenes":["p"],"private_scenes":["a","b"],
-  "labels":["tea","milk","jam","egg"]}
-  """
+const grocery_terms = Terms {
+  title: "Groceries",
+  public_scenes: ["p"],
+  private_scenes: ["a", "b"],
+  labels: ["tea", "milk", "jam", "egg"],
+}
 
 const grocery_answers = """
   scene,label,left,top,right,bottom
@@ -683,7 +694,7 @@ data Groceries { contest: Text, olga: TestClient, ann: TestClient, cyd: TestClie
 // none.
 fn Groceries.new(anns_entry: Str = anns_groceries) -> Groceries {
   (olga, ann, bob, cyd) = (log_in("olga"), sign_up("ann"), sign_up("bob"), sign_up("cyd"))
-  contest = open_with(olga, grocery_terms, grocery_answers, ["ann", "bob", "cyd"])
+  contest = open_contest(olga, ["ann", "bob", "cyd"], grocery_terms, grocery_answers)
   expect enter(ann, contest, anns_entry).status() == 201
   for file in [anns_groceries, bobs_groceries] { expect enter(bob, contest, file).status() == 201 }
   expect choose(bob, contest, 2).status() == 204
@@ -728,8 +739,8 @@ test "an organizer and the vendor get the same report, whatever the name's case,
 }
 
 test "a report's cutoff follows the precision, with the entry's lines in either order" {
-  lines = anns_groceries.lines()
-  file = each(Text(anns_groceries), "{lines[0]}\n{lines[1..].reversed().join("\n")}")
+  lines = anns_groceries.lines()[1..]
+  file = each(Text(anns_groceries), entry_header + lines.reversed().join("\n"))
   with_server(() => {
     Groceries { contest, olga, .. } = Groceries(file)
     finish(olga, contest)
@@ -842,7 +853,7 @@ test "a comparison counts the groups that each ranked entry wins, at any overlap
 }
 
 fn finding_in_scenes(numbers: [Int]) -> Text {
-  finding(0, 0) + numbers.map(number => "s{number},tea,0,0,10,10,1\n").join("")
+  entry_header + numbers.map(number => "s{number},tea,0,0,10,10,1\n").join("")
 }
 
 test "a lead is clear if it holds in nine of ten groups, dealt in byte order of name" {
@@ -852,10 +863,15 @@ test "a lead is clear if it holds in nine of ten groups, dealt in byte order of 
 
     // The public scene's name comes among the private ones', and mustn't take a turn in the deal.
     all = List.filled_by(11, at => at + 1)
-    eleven = `{"title":"Eleven","labels":["tea"],"min_overlap":0.6,"public_scenes":["s50"],`
-      + `"private_scenes":`
-      + "{json.encode(all.map(number => "s{number}"))}}"
-    contest = open_with(olga, eleven, finding_in_scenes(all + [50]), ["ann", "bob", "cyd"])
+    eleven = Terms {
+      title: "Eleven",
+      public_scenes: ["s50"],
+      private_scenes: all.map(number => "s{number}"),
+      labels: ["tea"],
+      min_overlap: 0.6,
+    }
+
+    contest = open_contest(olga, ["ann", "bob", "cyd"], eleven, finding_in_scenes(all + [50]))
     files = [finding_in_scenes(all), finding_in_scenes([1, 9]), finding_in_scenes([10, 11])]
     for at, file in files { expect enter(vendors[at], contest, file).status() == 201 }
     finish(olga, contest)
@@ -917,10 +933,12 @@ test "reports, a comparison and another contest's entry that arrive together all
   })
 }
 
-const pantry_terms = """
-  \{"title":"Pantry","public_scenes":["p"],"private_scenes":["a"],
-  "labels":["egg","jam","milk","tea","Zest"]}
-  """
+const pantry_terms = Terms {
+  title: "Pantry",
+  public_scenes: ["p"],
+  private_scenes: ["a"],
+  labels: ["egg", "jam", "milk", "tea", "Zest"],
+}
 
 const pantry_answers = """
   scene,label,left,top,right,bottom
@@ -933,7 +951,7 @@ const pantry_answers = """
   """
 
 fn receipt_for(vendor: TestClient, contest: Str, lines: [Text]) -> Text {
-  receipt = enter(vendor, contest, finding(0, 0) + lines.join("\n"))
+  receipt = enter(vendor, contest, entry_header + lines.join("\n"))
   expect receipt.status() == 201
   fields = ["number", "moved_public_score", "public_score", "missing_label_count", "missing_labels"]
   fields.map(field => receipt.json_at(field)).join(" ")
@@ -942,7 +960,7 @@ fn receipt_for(vendor: TestClient, contest: Str, lines: [Text]) -> Text {
 test "a receipt warns of the labels that this entry leaves out, and a retry gets the same warning" {
   with_server(() => {
     (olga, ann) = (log_in("olga"), sign_up("ann"))
-    contest = open_with(olga, pantry_terms, pantry_answers, ["ann"])
+    contest = open_contest(olga, ["ann"], pantry_terms, pantry_answers)
     kill()
     start([])
 
@@ -966,7 +984,7 @@ test "a label whose items are all private gets no warning, just like one with no
   with_server(() => {
     (olga, ann) = (log_in("olga"), sign_up("ann"))
     for private_jam in ["", "\na,jam,40,0,50,10"] {
-      contest = open_with(olga, pantry_terms, pantry_answers + private_jam, ["ann"])
+      contest = open_contest(olga, ["ann"], pantry_terms, pantry_answers + private_jam)
       expect receipt_for(ann, contest, []) == `1 true 0.000000 4 ["Zest","egg","milk","tea"]`
     }
   })
@@ -975,7 +993,7 @@ test "a label whose items are all private gets no warning, just like one with no
 test "an entry with missing labels is scored and ranked like any other" {
   with_server(() => {
     (olga, ann) = (log_in("olga"), sign_up("ann"))
-    contest = open_with(olga, pantry_terms, pantry_answers, ["ann"])
+    contest = open_contest(olga, ["ann"], pantry_terms, pantry_answers)
     strays = ["egg", "milk", "tea", "Zest"].map(label => "p,{label},90,0,99,10,0.9")
     expect receipt_for(ann, contest, strays) == "1 true 0.000000 0 []"
     expect receipt_for(ann, contest, ["p,milk,0,0,10,10,0.9", "a,milk,0,0,10,10,0.9"])
@@ -987,9 +1005,13 @@ test "an entry with missing labels is scored and ranked like any other" {
 
 // An open contest for Ann, with one item of each label in every scene.
 fn open_stocked(organizer: TestClient, labels: List<Text>) -> Text {
-  own_terms = pantry_terms.replace(`["egg","jam","milk","tea","Zest"]`, json.encode(labels))
   lines = labels.map(label => "p,{label},0,0,10,10\na,{label},0,0,10,10\n")
-  open_with(organizer, own_terms, "{answers.lines()[0]}\n{lines.join("")}", ["ann"])
+  open_contest(
+    organizer,
+    ["ann"],
+    Terms { ..pantry_terms, labels },
+    answers_header + lines.join(""),
+  )
 }
 
 test "a receipt counts every missing label, and lists the first 20" {
@@ -1033,8 +1055,8 @@ test "vendors whose names have an @ are admitted, ranked, reported on and compar
   with_server(() => {
     names = ["ann@acme.com", "Vision@Scale", "AI @ Work", "acme@", "ann+bins@acme.com"]
     (olga, vendors) = (log_in("olga"), names.map(name => sign_up(name)))
-    contest = open_with(olga, milk_terms, full_entry, names)
-    for vendor in vendors { expect enter(vendor, contest, full_entry).status() == 201 }
+    contest = open_contest(olga, names, milk_terms, milk_entry)
+    for vendor in vendors { expect enter(vendor, contest, milk_entry).status() == 201 }
     expect admit(olga, contest, "ANN@ACME.COM").text_at("error") == "already_admitted"
     expect admit(olga, contest, "nobody@acme.com").text_at("error") == "no_account"
 
@@ -1055,8 +1077,8 @@ test "vendors whose names have an @ are admitted, ranked, reported on and compar
 test "a vendor whose whole name is @ is admitted" {
   with_server(() => {
     vendor = sign_up("@")
-    contest = open_with(log_in("olga"), milk_terms, full_entry, ["@"])
-    expect enter(vendor, contest, full_entry).status() == 201
+    contest = open_contest(log_in("olga"), ["@"], milk_terms, milk_entry)
+    expect enter(vendor, contest, milk_entry).status() == 201
   })
 }
 
@@ -1096,9 +1118,9 @@ test "whatever name a vendor joins with, they take part, and no rival reads thei
 
     (olga, vendor, rival) = (log_in("olga"), sign_up(name), sign_up(rivals_name))
     start([])
-    contest = open_with(olga, milk_terms, full_entry, [name.upper_ascii(), rivals_name])
-    expect enter(vendor, contest, full_entry).status() == 201
-    expect enter(rival, contest, finding(0, 0)).status() == 201
+    contest = open_contest(olga, [name.upper_ascii(), rivals_name], milk_terms, milk_entry)
+    expect enter(vendor, contest, milk_entry).status() == 201
+    expect enter(rival, contest, entry_header).status() == 201
     finish(olga, contest)
     expect final_places(contest) == "1 {name} 1.000000, 2 {rivals_name} 0.000000"
 
@@ -1121,8 +1143,8 @@ fn restart_with_organizer(name: Str?) {
 test "a new organizer retires the old one, and no later start brings her back" {
   with_server(() => {
     (olga, bob) = (log_in("olga"), sign_up("bob"))
-    contest = open_with(olga, milk_terms, full_entry, ["bob"])
-    expect enter(bob, contest, full_entry).status() == 201
+    contest = open_contest(olga, ["bob"], milk_terms, milk_entry)
+    expect enter(bob, contest, milk_entry).status() == 201
 
     restart_with_organizer("oscar")
     expect olga.post("{contest}/close", "").status() == 401
@@ -1163,8 +1185,8 @@ test "after any run of starts, only the newest organizer acts, and nothing else 
   with_server(() => {
     (bob, ann) = (sign_up("bob"), sign_up("ann@acme.com"))
     var organizers: List<(Text, TestClient)> = [("olga", log_in("olga"))]
-    contest = open_with(organizers[0].1, milk_terms, full_entry, ["bob"])
-    expect enter(bob, contest, full_entry).status() == 201
+    contest = open_contest(organizers[0].1, ["bob"], milk_terms, milk_entry)
+    expect enter(bob, contest, milk_entry).status() == 201
     views = ["", "/entries", "/leaderboard"]
     shown = views.map(view => bob.get("{contest}{view}").body)
 
@@ -1179,7 +1201,7 @@ test "after any run of starts, only the newest organizer acts, and nothing else 
         statuses = [
           send_password("/login", name).status(),
           client.get("{contest}/vendors").status(),
-          client.post("/contests", terms).status(),
+          create(client).status(),
         ]
 
         expect statuses == if is_newest { [200, 200, 201] } else { [403, 401, 401] }
@@ -1197,7 +1219,7 @@ test "a start changes no password, and one that can't make its organizer retires
   with_server(() => {
     olga = log_in("olga")
     start(["ORGANIZER_NAME={name}", "ORGANIZER_PASSWORD={password}"])
-    for client in [olga, log_in("olga")] { expect client.post("/contests", terms).status() == 201 }
+    for client in [olga, log_in("olga")] { expect create(client).status() == 201 }
   })
 }
 
@@ -1207,10 +1229,10 @@ test "whatever fails as an organizer is replaced, there's exactly one" {
     olga = log_in("olga")
     simulate(() => restart_with_organizer("oscar"))
     is_replaced = send_password("/login", "oscar").status() == 200
-    expect olga.post("/contests", terms).status() == if is_replaced { 401 } else { 201 }
+    expect create(olga).status() == if is_replaced { 401 } else { 201 }
 
     restart_with_organizer("oscar")
-    expect [olga, log_in("oscar")].map(it => it.post("/contests", terms).status()) == [401, 201]
+    expect [olga, log_in("oscar")].map(it => create(it).status()) == [401, 201]
   })
 }
 
@@ -1222,11 +1244,11 @@ fn row_of_milk(count: Size, top: Int) -> Text {
 test "two vendors whose average precision is exactly 1/128 tie" {
   with_server(() => {
     (olga, ann, bob) = (log_in("olga"), sign_up("ann"), sign_up("bob"))
-    header = finding(0, 0)
-    truth = header + "p,milk,0,0,10,10,0.9\n" + row_of_milk(128, 0)
-    contest = open_with(olga, milk_terms, truth, ["ann", "bob"])
-    expect enter(ann, contest, header + row_of_milk(1, 0)).status() == 201
-    expect enter(bob, contest, header + row_of_milk(3, 0) + row_of_milk(6, 50)).status() == 201
+    truth = entry_header + "p,milk,0,0,10,10,0.9\n" + row_of_milk(128, 0)
+    contest = open_contest(olga, ["ann", "bob"], milk_terms, truth)
+    expect enter(ann, contest, entry_header + row_of_milk(1, 0)).status() == 201
+    expect enter(bob, contest, entry_header + row_of_milk(3, 0) + row_of_milk(6, 50)).status()
+      == 201
 
     finish(olga, contest)
     expect final_places(contest) == "1 ann 0.007813, 1 bob 0.007813"

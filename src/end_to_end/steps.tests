@@ -1,7 +1,7 @@
 // What organizers and vendors do in these tests. A contest is passed around as its path.
 import json
 import server/scenarios { Reply, TestClient, anonymous, as_user, becomes_true }
-import ./fixtures { answers, terms }
+import ./fixtures { Terms, bin_answers, bin_terms }
 
 pub fn send_password(path: Str, name: Str) -> Reply {
   encoded = name.percent_encode()
@@ -11,9 +11,13 @@ pub fn send_password(path: Str, name: Str) -> Reply {
 pub fn sign_up(name: Str) -> TestClient { as_user(name).with_login(send_password("/join", name)) }
 pub fn log_in(name: Str) -> TestClient { as_user(name).with_login(send_password("/login", name)) }
 
+pub fn create(organizer: TestClient, terms: Terms = bin_terms) -> Reply {
+  organizer.post("/contests", json.encode(terms))
+}
+
 // Returns the new contest's path.
-pub fn draft_contest(organizer: TestClient) -> Text {
-  "/contests/{organizer.post("/contests", terms).text_at("id")}"
+pub fn draft_contest(organizer: TestClient, terms: Terms = bin_terms) -> Text {
+  "/contests/{create(organizer, terms).text_at("id")}"
 }
 
 pub fn admit(organizer: TestClient, contest: Str, name: Str) -> Reply {
@@ -21,13 +25,14 @@ pub fn admit(organizer: TestClient, contest: Str, name: Str) -> Reply {
 }
 
 // The vendors must have signed up.
-pub fn open_contest(organizer: TestClient, vendors: [Str], setting: Str = "") -> Text {
-  open_with(organizer, terms.replace("}", "{setting}}"), answers, vendors)
-}
-
-pub fn open_with(organizer: TestClient, own_terms: Str, own_answers: Str, vendors: [Str]) -> Text {
-  contest = "/contests/{organizer.post("/contests", own_terms).text_at("id")}"
-  expect organizer.put("{contest}/answers", own_answers, :text).status() == 204
+pub fn open_contest(
+  organizer: TestClient,
+  vendors: [Str],
+  terms: Terms = bin_terms,
+  answers: Str = bin_answers,
+) -> Text {
+  contest = draft_contest(organizer, terms)
+  expect organizer.put("{contest}/answers", answers, :text).status() == 204
   for name in vendors { expect admit(organizer, contest, name).status() == 201 }
   expect organizer.post("{contest}/open", "").status() == 200
   contest
