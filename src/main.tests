@@ -4,13 +4,13 @@ import random
 import tasks
 import server/access_test { Customer }
 import server/request_search
-import server/scenarios { Reply, TestClient, anonymous, becomes_true, kill, start, wait }
+import server/scenarios { Reply, TestClient, anonymous, kill, start, wait }
 import server/two_worlds
 import ./end_to_end/fixtures {
   Terms, answers_header, bin_answers, bin_terms, entry_header, finding, milk_entry, milk_terms,
 }
 import ./end_to_end/steps {
-  admit, choose, create, draft_contest, enter, final_places, finish, log_in, open_contest,
+  admit, choose, close, create, draft_contest, enter, final_places, finish, log_in, open_contest,
   places_in, send_password, sign_up, tally_in,
 }
 
@@ -154,7 +154,7 @@ test "a contest's own overlap decides what's a match, before and after closing" 
     contests = cases.map(((terms, _, _)) => open_contest(olga, ["ann"], terms))
     for at, (_, public, private) in cases {
       expect enter(ann, contests[at], loose).json_at("public_score") == public
-      expect olga.post("{contests[at]}/close", "").status() == 202
+      finish(olga, contests[at])
       expect final_places(contests[at]) == "1 ann {private}"
       expect ann.get("{contests[at]}/report?vendor=ann").json_at("score") == private
     }
@@ -271,8 +271,8 @@ test "closing ranks each vendor's chosen entry on the private scenes alone" {
       expect viewer.get("{contest}/ranking").text_at("error") == "wrong_phase"
     }
 
-    expect ann.post("{contest}/close", "").status() == 403
-    expect olga.post("{contest}/close", "").status() == 202
+    expect close(ann, contest).status() == 403
+    finish(olga, contest)
     expect final_places(contest) == "1 ann 1.000000, 2 cy 0.500000, 3 bo 0.000000"
     expect places_in(anonymous().get("{contest}/leaderboard"))
       == "1 bo 1.000000, 2 ann 0.750000, 3 cy 0.250000"
@@ -293,7 +293,7 @@ test "entries are scored on the last answers that were accepted" {
     expect olga.post("{contest}/open", "").status() == 200
 
     expect enter(ann, contest, finding(3, 1)).json_at("public_score") == "0.750000"
-    expect olga.post("{contest}/close", "").status() == 202
+    finish(olga, contest)
     expect final_places(contest) == "1 ann 0.500000"
   })
 }
@@ -304,7 +304,7 @@ test "a closed contest takes nothing more, but a retry of an entry gets its rece
     contest = open_contest(olga, ["ann"])
     retrying = ann.with_header("idempotency-key", "k")
     receipt = enter(retrying, contest, finding(1, 1))
-    expect olga.post("{contest}/close", "").status() == 202
+    expect close(olga, contest).status() == 202
 
     expect enter(retrying, contest, finding(1, 1)).body == receipt.body
     refusals = [
@@ -313,7 +313,7 @@ test "a closed contest takes nothing more, but a retry of an entry gets its rece
       admit(olga, contest, "bo"),
       olga.put("{contest}/answers", bin_answers, :text),
       olga.post("{contest}/open", ""),
-      olga.post("{contest}/close", ""),
+      close(olga, contest),
     ]
 
     expect refusals.all(reply => reply.text_at("error") == "wrong_phase")
@@ -324,9 +324,9 @@ test "a closed contest takes nothing more, but a retry of an entry gets its rece
 test "a contest closes only once it's open, even if nobody has entered" {
   with_server(() => {
     olga = log_in("olga")
-    expect olga.post("{draft_contest(olga)}/close", "").text_at("error") == "wrong_phase"
+    expect close(olga, draft_contest(olga)).text_at("error") == "wrong_phase"
     contest = open_contest(olga, [])
-    expect olga.post("{contest}/close", "").status() == 202
+    finish(olga, contest)
     expect final_places(contest) == ""
   })
 }
@@ -345,8 +345,7 @@ test "a contest can have 1,000 vendors, and ranks them all" {
 
     _ = sign_up("late")
     expect admit(olga, contest, "late").text_at("error") == "too_many_vendors"
-    expect olga.post("{contest}/close", "").status() == 202
-    expect becomes_true(1h, () => anonymous().get("{contest}/ranking").status() == 200)
+    finish(olga, contest)
     ranking = anonymous().get("{contest}/ranking")
     expect [332, 333, 999].map(at => ranking.int_at("places.{at}.rank")) == [1, 334, 668]
   })
@@ -438,7 +437,7 @@ test "before closing, not even the organizer is shown anything that depends on t
     for file in [Text(bin_answers), other_private_answers()] {
       (contest, replies) = shown_before_closing(olga, ann, file, finding(2, 2))
       shown.push(replies)
-      expect olga.post("{contest}/close", "").status() == 202
+      finish(olga, contest)
       rankings.push(final_places(contest))
     }
 
@@ -518,7 +517,7 @@ test "an entry scores the same with its lines in any order" {
     _ = enter(ann, contest, entry_header + lines.join("\n"))
     _ = enter(bo, contest, entry_header + lines.reversed().join("\n"))
     expect places_in(anonymous().get("{contest}/leaderboard")) == "1 ann 0.083000, 1 bo 0.083000"
-    expect olga.post("{contest}/close", "").status() == 202
+    finish(olga, contest)
     expect final_places(contest) == "1 ann 0.166667, 1 bo 0.166667"
   })
 }
@@ -582,7 +581,7 @@ test "the leaderboard and the ranking agree with a plain list of entries" (actio
     }
 
     expect places_in(anonymous().get("{contest}/leaderboard")) == model_places(public)
-    expect olga.post("{contest}/close", "").status() == 202
+    finish(olga, contest)
     expect final_places(contest) == model_places(private)
   })
 }
@@ -594,7 +593,7 @@ test "an entry or a choice that races with closing counts if, and only if, it wa
     for file in [finding(1, 0), finding(0, 1)] { _ = enter(bo, contest, file) }
 
     statuses = simulate(only: [], () => tasks.map_index(3, i => match i {
-      0 => olga.post("{contest}/close", "").status()
+      0 => close(olga, contest).status()
       1 => enter(ann, contest, finding(1, 2)).status()
       else => choose(bo, contest, 2).status()
     }))
@@ -625,7 +624,7 @@ test "whatever fails, an accepted entry is kept, and a retry doesn't enter it tw
     }
 
     expect ann.get("{contest}/entries").int_at("entries.size") == 2
-    expect olga.post("{contest}/close", "").status() == 202
+    finish(olga, contest)
     expect final_places(contest) == "1 ann 0.500000"
   })
 }
@@ -641,14 +640,14 @@ test "whatever fails at closing, the ranking is shown whole or not at all" {
     expected = "1 bo 1.000000, 2 ann 0.500000"
 
     simulate(() => {
-      _ = closer.post("{contest}/close", "")
+      _ = close(closer, contest)
       for _ in 0..3 {
         ranking = anonymous().get("{contest}/ranking")
         if ranking.end is :status(200) { expect places_in(ranking) == expected }
       }
     })
 
-    expect closer.post("{contest}/close", "").status() == 202
+    finish(closer, contest)
     expect final_places(contest) == expected
   })
 }
@@ -682,23 +681,23 @@ const anns_groceries = """
   b,tea,50,0,60,10,0.1
   """
 
-const bobs_groceries = """
+const bos_groceries = """
   scene,label,left,top,right,bottom,confidence
   a,milk,0,0,10,10,0.9
   b,jam,50,0,60,10,0.9
   """
 
-data Groceries { contest: Text, olga: TestClient, ann: TestClient, cyd: TestClient }
+data Groceries { contest: Text, olga: TestClient, ann: TestClient, cy: TestClient }
 
-// An open contest in which Ann has sent one entry, Bob has chosen his second, and Cyd has sent
+// An open contest in which Ann has sent one entry, Bo has chosen his second, and Cy has sent
 // none.
 fn Groceries.new(anns_entry: Str = anns_groceries) -> Groceries {
-  (olga, ann, bob, cyd) = (log_in("olga"), sign_up("ann"), sign_up("bob"), sign_up("cyd"))
-  contest = open_contest(olga, ["ann", "bob", "cyd"], grocery_terms, grocery_answers)
+  (olga, ann, bo, cy) = (log_in("olga"), sign_up("ann"), sign_up("bo"), sign_up("cy"))
+  contest = open_contest(olga, ["ann", "bo", "cy"], grocery_terms, grocery_answers)
   expect enter(ann, contest, anns_entry).status() == 201
-  for file in [anns_groceries, bobs_groceries] { expect enter(bob, contest, file).status() == 201 }
-  expect choose(bob, contest, 2).status() == 204
-  Groceries { contest, olga, ann, cyd }
+  for file in [anns_groceries, bos_groceries] { expect enter(bo, contest, file).status() == 201 }
+  expect choose(bo, contest, 2).status() == 204
+  Groceries { contest, olga, ann, cy }
 }
 
 fn counts_at(report: Reply, path: Str) -> Text {
@@ -768,7 +767,7 @@ test "an overlap applies to that report alone" {
     expect headline_of(report) == "score 0.321429, cutoff 0.400000000, (4,2,1,1,2,1), 1 never found"
     expect rows_in(report)
       == "egg (1,0,0,0,1,0), milk (2,1,1,1,1,0), jam (0,0,0,0,0,1), tea (1,1,0,0,0,0)"
-    expect final_places(contest) == "1 ann 0.464286, 2 bob 0.125000"
+    expect final_places(contest) == "1 ann 0.464286, 2 bo 0.125000"
     expect olga.get("{contest}/report?vendor=ann").json_at("score") == "0.464286"
   })
 }
@@ -777,12 +776,12 @@ test "a report is of the chosen entry, and keeps nothing if no level reaches the
   with_server(() => {
     Groceries { contest, olga, .. } = Groceries()
     finish(olga, contest)
-    strict = olga.get("{contest}/report?vendor=bob")
+    strict = olga.get("{contest}/report?vendor=bo")
     expect strict.int_at("entry") == 2
     expect headline_of(strict) == "score 0.125000, cutoff null, (4,0,0,0,0,0), 3 never found"
     expect rows_in(strict) == "milk (2,0,0,0,0,0), egg (1,0,0,0,0,0), tea (1,0,0,0,0,0)"
 
-    eased = olga.get("{contest}/report?vendor=bob&precision=0.5")
+    eased = olga.get("{contest}/report?vendor=bo&precision=0.5")
     expect headline_of(eased) == "score 0.125000, cutoff 0.900000000, (4,1,0,0,0,1), 2 never found"
     expect rows_in(eased)
       == "egg (1,0,0,0,0,0), milk (2,1,0,0,0,0), tea (1,0,0,0,0,0), jam (0,0,0,0,0,1)"
@@ -794,7 +793,7 @@ test "only an organizer or the vendor may ask for a report, before or after clos
   with_server(() => {
     Groceries { contest, olga, ann, .. } = Groceries()
     if is_closed { finish(olga, contest) }
-    for query in ["bob", "cyd", "olga", "nobody", "bob&precision=0"] {
+    for query in ["bo", "cy", "olga", "nobody", "bo&precision=0"] {
       expect ann.get("{contest}/report?vendor={query}").status() == 403
     }
 
@@ -813,7 +812,7 @@ test "a report's bad parameters are refused, before or after closing" {
     if is_closed { finish(olga, contest) }
     queries = ["0", "0.9995", "1.001", "high", ""].map(it => "?vendor=ann&precision={it}")
       + ["0", "0.505", "1.01", ""].map(it => "?vendor=ann&overlap={it}")
-      + ["", "?vendor=", "?vendor=ann&vendor=bob"]
+      + ["", "?vendor=", "?vendor=ann&vendor=bo"]
     for asker in [olga, ann] {
       for query in queries { expect asker.get("{contest}/report{query}").status() == 400 }
     }
@@ -822,8 +821,8 @@ test "a report's bad parameters are refused, before or after closing" {
 
 test "a report needs the ranking, and a vendor who's in it" {
   with_server(() => {
-    Groceries { contest, olga, ann, cyd } = Groceries()
-    unranked = [(olga, "cyd"), (cyd, "cyd"), (olga, "olga"), (olga, "nobody")]
+    Groceries { contest, olga, ann, cy } = Groceries()
+    unranked = [(olga, "cy"), (cy, "cy"), (olga, "olga"), (olga, "nobody")]
     for (asker, name) in unranked[..] + [(olga, "ann"), (ann, "ann")] {
       refusal = asker.get("{contest}/report?vendor={name}")
       expect refusal.status() == 409 and refusal.text_at("error") == "wrong_phase"
@@ -842,13 +841,13 @@ test "a comparison counts the groups that each ranked entry wins, at any overlap
     Groceries { contest, olga, .. } = Groceries()
     finish(olga, contest)
     path = "{contest}/comparison?vendor=Ann&against="
-    expect olga.get("{path}BOB").body
-      == `{"vendor":"ann","against":"bob","overlap":0.50,"wins":2,"losses":0,"ties":8,`
+    expect olga.get("{path}BO").body
+      == `{"vendor":"ann","against":"bo","overlap":0.50,"wins":2,"losses":0,"ties":8,`
         + `"verdict":"unclear"}`
-    strict = olga.get("{path}bob&overlap=0.75")
+    strict = olga.get("{path}bo&overlap=0.75")
     expect strict.json_at("overlap") == "0.75" and tally_in(strict) == "(1,0,9) unclear"
     expect tally_in(olga.get("{path}ann")) == "(0,0,10) unclear"
-    expect final_places(contest) == "1 ann 0.464286, 2 bob 0.125000"
+    expect final_places(contest) == "1 ann 0.464286, 2 bo 0.125000"
   })
 }
 
@@ -859,7 +858,7 @@ fn finding_in_scenes(numbers: [Int]) -> Text {
 test "a lead is clear if it holds in nine of ten groups, dealt in byte order of name" {
   with_server(() => {
     olga = log_in("olga")
-    vendors = ["ann", "bob", "cyd"].map(name => sign_up(name))
+    vendors = ["ann", "bo", "cy"].map(name => sign_up(name))
 
     // The public scene's name comes among the private ones', and mustn't take a turn in the deal.
     all = List.filled_by(11, at => at + 1)
@@ -871,16 +870,16 @@ test "a lead is clear if it holds in nine of ten groups, dealt in byte order of 
       min_overlap: 0.6,
     }
 
-    contest = open_contest(olga, ["ann", "bob", "cyd"], eleven, finding_in_scenes(all + [50]))
+    contest = open_contest(olga, ["ann", "bo", "cy"], eleven, finding_in_scenes(all + [50]))
     files = [finding_in_scenes(all), finding_in_scenes([1, 9]), finding_in_scenes([10, 11])]
     for at, file in files { expect enter(vendors[at], contest, file).status() == 201 }
     finish(olga, contest)
 
     for (vendor, against, expected) in [
-      ("ann", "bob", "(9,0,1) better"),
-      ("bob", "ann", "(0,9,1) worse"),
-      ("ann", "cyd", "(8,0,2) unclear"),
-      ("bob", "cyd", "(1,2,7) unclear"),
+      ("ann", "bo", "(9,0,1) better"),
+      ("bo", "ann", "(0,9,1) worse"),
+      ("ann", "cy", "(8,0,2) unclear"),
+      ("bo", "cy", "(1,2,7) unclear"),
     ] {
       comparison = olga.get("{contest}/comparison?vendor={vendor}&against={against}")
       expect tally_in(comparison) == expected and comparison.json_at("overlap") == "0.60"
@@ -894,16 +893,16 @@ test "a comparison needs an organizer, good parameters, the ranking and two vend
     Groceries { contest, olga, ann, .. } = Groceries()
     if is_closed { finish(olga, contest) }
     for (query, once_ranked) in [
-      ("vendor=ann&against=bob", 200),
+      ("vendor=ann&against=bo", 200),
       ("vendor=ann&against=ann", 200),
-      ("vendor=ann&against=cyd", 404),
-      ("vendor=cyd&against=ann", 404),
+      ("vendor=ann&against=cy", 404),
+      ("vendor=cy&against=ann", 404),
       ("vendor=ann&against=nobody", 404),
-      ("vendor=ann&against=bob&overlap=0.505", 400),
-      ("vendor=ann&against=bob&overlap=", 400),
+      ("vendor=ann&against=bo&overlap=0.505", 400),
+      ("vendor=ann&against=bo&overlap=", 400),
       ("vendor=ann&against=", 400),
       ("vendor=ann", 400),
-      ("against=bob", 400),
+      ("against=bo", 400),
     ] {
       path = "{contest}/comparison?{query}"
       expect anonymous().get(path).status() == 401 and ann.get(path).status() == 403
@@ -925,7 +924,7 @@ test "reports, a comparison and another contest's entry that arrive together all
     replies = simulate(only: [], () => tasks.map_index(4, i => match i {
       0 => ann.get("{contest}/report?vendor=ann").json_at("score")
       1 => olga.get("{contest}/report?vendor=ann&overlap=0.75").json_at("score")
-      2 => tally_in(olga.get("{contest}/comparison?vendor=ann&against=bob"))
+      2 => tally_in(olga.get("{contest}/comparison?vendor=ann&against=bo"))
       else => enter(ann, running, finding(1, 1)).json_at("public_score")
     }))
 
@@ -998,7 +997,7 @@ test "an entry with missing labels is scored and ranked like any other" {
     expect receipt_for(ann, contest, strays) == "1 true 0.000000 0 []"
     expect receipt_for(ann, contest, ["p,milk,0,0,10,10,0.9", "a,milk,0,0,10,10,0.9"])
       == `2 true 0.250000 3 ["Zest","egg","tea"]`
-    expect olga.post("{contest}/close", "").status() == 202
+    finish(olga, contest)
     expect final_places(contest) == "1 ann 0.500000"
   })
 }
@@ -1142,23 +1141,23 @@ fn restart_with_organizer(name: Str?) {
 
 test "a new organizer retires the old one, and no later start brings her back" {
   with_server(() => {
-    (olga, bob) = (log_in("olga"), sign_up("bob"))
-    contest = open_contest(olga, ["bob"], milk_terms, milk_entry)
-    expect enter(bob, contest, milk_entry).status() == 201
+    (olga, bo) = (log_in("olga"), sign_up("bo"))
+    contest = open_contest(olga, ["bo"], milk_terms, milk_entry)
+    expect enter(bo, contest, milk_entry).status() == 201
 
     restart_with_organizer("oscar")
-    expect olga.post("{contest}/close", "").status() == 401
+    expect close(olga, contest).status() == 401
     expect send_password("/login", "olga").text_at("error") == "shut_out"
     expect anonymous().get(contest).text_at("phase") == "open"
-    expect bob.get("{contest}/entries").int_at("entries.size") == 1
+    expect bo.get("{contest}/entries").int_at("entries.size") == 1
     oscar = log_in("oscar")
     finish(oscar, contest)
-    expect final_places(contest) == "1 bob 1.000000"
+    expect final_places(contest) == "1 bo 1.000000"
 
-    for name in [some("olga"), some("bob"), none] {
+    for name in [some("olga"), some("bo"), none] {
       restart_with_organizer(name)
       expect send_password("/login", "olga").text_at("error") == "shut_out"
-      expect [olga, oscar, bob].map(it => it.get("{contest}/vendors").status()) == [401, 200, 403]
+      expect [olga, oscar, bo].map(it => it.get("{contest}/vendors").status()) == [401, 200, 403]
     }
   })
 }
@@ -1167,7 +1166,7 @@ test "a new organizer retires the old one, and no later start brings her back" {
 const names_at_start: List<Text?> = [
   "olga",
   "OLGA",
-  "bob",
+  "bo",
   "ann@acme.com",
   "oscar",
   "otto@acme.com",
@@ -1183,12 +1182,12 @@ test "after any run of starts, only the newest organizer acts, and nothing else 
 ) {
   set_time_limit(120s)
   with_server(() => {
-    (bob, ann) = (sign_up("bob"), sign_up("ann@acme.com"))
+    (bo, ann) = (sign_up("bo"), sign_up("ann@acme.com"))
     var organizers: List<(Text, TestClient)> = [("olga", log_in("olga"))]
-    contest = open_contest(organizers[0].1, ["bob"], milk_terms, milk_entry)
-    expect enter(bob, contest, milk_entry).status() == 201
+    contest = open_contest(organizers[0].1, ["bo"], milk_terms, milk_entry)
+    expect enter(bo, contest, milk_entry).status() == 201
     views = ["", "/entries", "/leaderboard"]
-    shown = views.map(view => bob.get("{contest}{view}").body)
+    shown = views.map(view => bo.get("{contest}{view}").body)
 
     for at in starts {
       restart_with_organizer(names_at_start[at])
@@ -1207,8 +1206,8 @@ test "after any run of starts, only the newest organizer acts, and nothing else 
         expect statuses == if is_newest { [200, 200, 201] } else { [403, 401, 401] }
       }
 
-      for vendor in [bob, ann] { expect vendor.get("{contest}/vendors").status() == 403 }
-      expect views.map(view => bob.get("{contest}{view}").body) == shown
+      for vendor in [bo, ann] { expect vendor.get("{contest}/vendors").status() == 403 }
+      expect views.map(view => bo.get("{contest}{view}").body) == shown
     }
   })
 }
@@ -1243,20 +1242,19 @@ fn row_of_milk(count: Size, top: Int) -> Text {
 
 test "two vendors whose average precision is exactly 1/128 tie" {
   with_server(() => {
-    (olga, ann, bob) = (log_in("olga"), sign_up("ann"), sign_up("bob"))
+    (olga, ann, bo) = (log_in("olga"), sign_up("ann"), sign_up("bo"))
     truth = entry_header + "p,milk,0,0,10,10,0.9\n" + row_of_milk(128, 0)
-    contest = open_contest(olga, ["ann", "bob"], milk_terms, truth)
+    contest = open_contest(olga, ["ann", "bo"], milk_terms, truth)
     expect enter(ann, contest, entry_header + row_of_milk(1, 0)).status() == 201
-    expect enter(bob, contest, entry_header + row_of_milk(3, 0) + row_of_milk(6, 50)).status()
-      == 201
+    expect enter(bo, contest, entry_header + row_of_milk(3, 0) + row_of_milk(6, 50)).status() == 201
 
     finish(olga, contest)
-    expect final_places(contest) == "1 ann 0.007813, 1 bob 0.007813"
-    for name in ["ann", "bob"] {
+    expect final_places(contest) == "1 ann 0.007813, 1 bo 0.007813"
+    for name in ["ann", "bo"] {
       expect olga.get("{contest}/report?vendor={name}").json_at("score") == "0.007813"
     }
 
-    expect tally_in(olga.get("{contest}/comparison?vendor=ann&against=bob")) == "(0,0,10) unclear"
+    expect tally_in(olga.get("{contest}/comparison?vendor=ann&against=bo")) == "(0,0,10) unclear"
   })
 }
 
@@ -1269,8 +1267,7 @@ fn set_up_vendor(name: Str) -> Customer {
     expect choose(vendor, contest, 1).status() == 204
   }
 
-  expect olga.post("{finished}/close", "").status() == 202
-  _ = final_places(finished)
+  finish(olga, finished)
   expect vendor.get("{finished}/report?vendor={name}").status() == 200
   expect olga.get("{finished}/comparison?vendor={name}&against={name}").status() == 200
   spare = log_in(name)

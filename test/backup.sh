@@ -25,7 +25,7 @@ stop() { kill "$server"; wait "$server"; }
 pick() { python3 -c "import json, sys; it = json.load(sys.stdin); print($1)"; }
 unpadded_size() { python3 -c "import sys; print(len(sys.stdin.buffer.read().rstrip(b'\0')))"; }
 call() { curl -fsS -H "Authorization: Bearer $1" "${@:2}"; }
-entry_count() { call "$bob" "$contest/entries" | pick 'len(it["entries"])'; }
+entry_count() { call "$bo" "$contest/entries" | pick 'len(it["entries"])'; }
 
 token() {
   curl -fsS "$URL/$1" --json "{\"name\":\"$2\",\"password\":\"a long password\"}" | pick 'it["token"]'
@@ -38,14 +38,14 @@ terms='{"title":"Milk","public_scenes":["p"],"private_scenes":["a"],"labels":["m
 
 start tmp/main
 olga=$(token login olga)
-bob=$(token join bob)
+bo=$(token join bo)
 contest=$URL/contests/$(call "$olga" "$URL/contests" --json "$terms" | pick 'it["id"]')
 call "$olga" -X PUT "$contest/answers" --data-binary "$entry"
-call "$olga" "$contest/vendors" --json '{"name":"bob"}' >/dev/null
+call "$olga" "$contest/vendors" --json '{"name":"bo"}' >/dev/null
 call "$olga" -X POST "$contest/open" >/dev/null
 journal=$(basename "$(grep -l Milk data/state.[01])")
 size_before_entries=$(unpadded_size <"data/$journal")
-for _ in 1 2; do call "$bob" "$contest/entries" --data-binary "$entry" >/dev/null; done
+for _ in 1 2; do call "$bo" "$contest/entries" --data-binary "$entry" >/dev/null; done
 cp -a data bad-copy
 stop
 expect "$(sh -c "$(step 1)")" 'Backed up'
@@ -75,5 +75,5 @@ start "$(step 3)"
 expect "$(entry_count)" 2
 call "$olga" -X POST "$contest/close"
 ranking=$(curl -fs --retry 30 --retry-delay 1 --retry-all-errors "$contest/ranking")
-expect "$ranking" '{"places":\[{"rank":1,"vendor":"bob","score":1.000000}\]}'
+expect "$ranking" '{"places":\[{"rank":1,"vendor":"bo","score":1.000000}\]}'
 stop

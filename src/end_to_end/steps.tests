@@ -46,14 +46,21 @@ pub fn choose(vendor: TestClient, contest: Str, entry: Int) -> Reply {
   vendor.put("{contest}/choice", json.object().put("entry", entry).finish())
 }
 
+pub fn close(organizer: TestClient, contest: Str) -> Reply { organizer.post("{contest}/close", "") }
+
+// Closes the contest, and waits until its ranking is shown.
 pub fn finish(organizer: TestClient, contest: Str) {
-  expect organizer.post("{contest}/close", "").status() == 202
-  _ = final_places(contest)
+  expect close(organizer, contest).status() == 202
+  wait_for_ranking(contest)
+}
+
+fn wait_for_ranking(contest: Str) {
+  expect becomes_true(1h, () => anonymous().get("{contest}/ranking").status() == 200)
 }
 
 // Waits for the final scores, and returns the places.
 pub fn final_places(contest: Str) -> Text {
-  expect becomes_true(1h, () => anonymous().get("{contest}/ranking").status() == 200)
+  wait_for_ranking(contest)
   places_in(anonymous().get("{contest}/ranking"))
 }
 
@@ -67,6 +74,7 @@ pub fn places_in(reply: Reply) -> Text {
     .join(", ")
 }
 
+// A comparison's wins, losses and ties, and its verdict.
 pub fn tally_in(comparison: Reply) -> Text {
   tally = ["wins", "losses", "ties"].map(field => comparison.json_at(field)).join(",")
   "({tally}) {comparison.text_at("verdict")}"
