@@ -1,5 +1,4 @@
 // These tests run the real server on a simulated network, disk and clock.
-import json
 import random
 import tasks
 import server/access_test { Customer }
@@ -16,99 +15,12 @@ import ./end_to_end/steps {
 
 with scenarios
 
-fn with_server(scene: fn()) {
+pub fn with_server(scene: fn()) {
   scenarios.run(
     main,
     settings: ["ORGANIZER_NAME=olga", "ORGANIZER_PASSWORD=olga picks bins"],
     scene,
   )
-}
-
-test "only an organizer creates a contest" {
-  with_server(() => {
-    expect create(anonymous()).status() == 401
-    expect create(sign_up("ann")).status() == 403
-    expect create(log_in("olga")).text_at("phase") == "draft"
-  })
-}
-
-test "anyone can read a contest's terms, but not which scenes are public" {
-  with_server(() => {
-    id = create(log_in("olga")).text_at("id")
-    expect anonymous().get("/contests").text_at("contests.0.id") == id
-    expect anonymous().get("/contests/{id}").body
-      == `{"id":"`
-        + id
-        + `","title":"Bins","phase":"draft","min_overlap":0.50,"step":0.010000,"public_scene_count":1,`
-        + `"scenes":["bin-1","bin-2","bin-3"],"labels":["milk","tea"]}`
-    expect anonymous().get("/contests/other").status() == 404
-  })
-}
-
-test "the pages list each contest once" {
-  with_server(() => {
-    olga = log_in("olga")
-    ids = List.filled_by(3, _ => create(olga).text_at("id"))
-    first = anonymous().get("/contests?limit=2")
-    last = anonymous().get("/contests?limit=2&from={first.text_at("next")}")
-    expect first.int_at("contests.size") == 2 and last.int_at("contests.size") == 1
-    expect [0, 1].map(at => first.text_at("contests.{at}.id")) == ids[..2]
-    expect last.text_at("contests.0.id") == ids[2] and last.json_at("next") == "null"
-  })
-}
-
-test "terms that make no sense are refused" {
-  with_server(() => {
-    olga = log_in("olga")
-    for terms in [
-      Terms { ..bin_terms, private_scenes: ["bin-2", "bin-1"] },  // bin-2 is public too.
-      Terms { ..bin_terms, private_scenes: ["bin\n3", "bin-1"] },
-      Terms { ..bin_terms, min_overlap: 0.0 },
-      Terms { ..bin_terms, min_overlap: 1.01 },
-      Terms { ..bin_terms, step: 0.0 },
-    ] {
-      expect create(olga, terms).status() == 400
-    }
-
-    expect olga.get("/contests").int_at("contests.size") == 0
-  })
-}
-
-test "a contest opens once it has answers, which can then no longer be replaced" {
-  with_server(() => {
-    (olga, ann) = (log_in("olga"), sign_up("ann"))
-    contest = draft_contest(olga)
-    refused = olga.put("{contest}/answers", bin_answers.replace("tea", "rice"), :text)
-    expect refused.status() == 400
-    expect refused.text_at("message") == "line 6: the contest has no such label"
-    expect olga.post("{contest}/open", "").text_at("error") == "no_answers"
-
-    expect ann.put("{contest}/answers", bin_answers, :text).status() == 403
-    for _ in 0..2 {
-      expect olga.put("{contest}/answers", bin_answers, :text).status() == 204
-    }
-
-    expect ann.post("{contest}/open", "").status() == 403
-    expect olga.post("{contest}/open", "").text_at("phase") == "open"
-
-    expect olga.put("{contest}/answers", bin_answers, :text).text_at("error") == "wrong_phase"
-    expect olga.post("{contest}/open", "").text_at("error") == "wrong_phase"
-  })
-}
-
-test "the organizer admits each vendor once, and can't be one" {
-  with_server(() => {
-    (olga, ann) = (log_in("olga"), sign_up("ann"))
-    contest = draft_contest(olga)
-    expect admit(ann, contest, "ann").status() == 403
-    expect admit(olga, contest, "ann").status() == 201
-    expect admit(olga, contest, "ANN").text_at("error") == "already_admitted"
-    expect admit(olga, contest, "bo").text_at("error") == "no_account"
-    expect admit(olga, contest, "olga").text_at("error") == "is_organizer"
-    expect admit(olga, "/contests/other", "ann").status() == 404
-    expect olga.get("{contest}/vendors").json_at("vendors") == `["ann"]`
-    expect ann.get("{contest}/vendors").status() == 403
-  })
 }
 
 test "a vendor's public score moves only on a clear gain" {
@@ -161,62 +73,6 @@ test "a contest's own overlap decides what's a match, before and after closing" 
   })
 }
 
-test "an entry needs an admitted vendor, an open contest and a valid file" {
-  with_server(() => {
-    (olga, ann, bo) = (log_in("olga"), sign_up("ann"), sign_up("bo"))
-    (draft, contest) = (draft_contest(olga), open_contest(olga, ["ann"]))
-    expect admit(olga, draft, "ann").status() == 201
-    expect enter(ann, draft, finding(1, 1)).text_at("error") == "wrong_phase"
-    expect enter(ann, "/contests/other", finding(1, 1)).status() == 404
-    expect enter(ann, contest, bin_answers).status() == 400
-    expect enter(anonymous(), contest, finding(1, 1)).status() == 401
-    for outsider in [bo, olga] {
-      expect enter(outsider, contest, finding(1, 1)).text_at("error") == "not_a_vendor"
-      expect outsider.get("{contest}/entries").status() == 403
-    }
-
-    expect ann.get("{contest}/entries").int_at("entries.size") == 0
-  })
-}
-
-test "rivals in one contest each see only their own entries" {
-  with_server(() => {
-    (ann, bo) = (sign_up("ann"), sign_up("bo"))
-    contest = open_contest(log_in("olga"), ["ann", "bo"])
-    for (vendor, found) in [(ann, 1), (bo, 2), (ann, 3)] {
-      expect enter(vendor, contest, finding(found, 0)).status() == 201
-    }
-
-    (anns, bos) = (ann.get("{contest}/entries"), bo.get("{contest}/entries"))
-    expect anns.int_at("entries.size") == 2 and bos.int_at("entries.size") == 1
-    expect anns.int_at("entries.0.box_count") == 1 and bos.int_at("entries.0.box_count") == 2
-    expect anns.int_at("entry_to_rank") == 2 and bos.int_at("entry_to_rank") == 1
-  })
-}
-
-test "a vendor has 100 entries, and no more" {
-  with_server(() => {
-    ann = sign_up("ann")
-    contest = open_contest(log_in("olga"), ["ann"])
-    for number in 1..=100 {
-      expect enter(ann, contest, finding(1, 0)).int_at("number") == number
-    }
-
-    expect enter(ann, contest, finding(4, 0)).text_at("error") == "too_many_entries"
-    expect ann.get("{contest}/entries").json_at("public_score") == "0.250000"
-  })
-}
-
-test "entries that arrive together each get a number, and the best holds the public score" {
-  with_server(() => {
-    ann = sign_up("ann")
-    contest = open_contest(log_in("olga"), ["ann"])
-    replies = simulate(only: [], () => tasks.map_index(3, i => enter(ann, contest, finding(i, 0))))
-    expect replies.map(reply => reply.int_at("number")).sorted() == [1, 2, 3]
-    expect ann.get("{contest}/entries").json_at("public_score") == "0.500000"
-  })
-}
-
 test "the leaderboard shows rounded scores, and doesn't break a tie by the exact ones" {
   with_server(() => {
     (olga, ann, bo, cy) = (log_in("olga"), sign_up("ann"), sign_up("bo"), sign_up("cy"))
@@ -231,27 +87,6 @@ test "the leaderboard shows rounded scores, and doesn't break a tie by the exact
       == "1 cy 0.800000, 2 ann 0.400000, 2 bo 0.400000"
     expect places_in(anonymous().get("{other}/leaderboard")) == ""
     expect anonymous().get("/contests/other/leaderboard").status() == 404
-  })
-}
-
-test "the entry to rank follows the public score until the vendor chooses one of their own" {
-  with_server(() => {
-    (ann, bo) = (sign_up("ann"), sign_up("bo"))
-    contest = open_contest(log_in("olga"), ["ann", "bo"])
-    expect ann.get("{contest}/entries").json_at("entry_to_rank") == "null"
-    for found in [1, 3, 2] {
-      expect enter(ann, contest, finding(found, 0)).status() == 201
-    }
-
-    expect ann.get("{contest}/entries").int_at("entry_to_rank") == 2
-
-    expect choose(bo, contest, 1).text_at("error") == "no_entry"
-    expect choose(ann, contest, 4).text_at("error") == "no_entry"
-    for entry in [1, 3] { expect choose(ann, contest, entry).status() == 204 }
-    expect ann.get("{contest}/entries").json_at("public_score") == "0.750000"
-
-    expect enter(ann, contest, finding(4, 0)).status() == 201
-    expect ann.get("{contest}/entries").int_at("entry_to_rank") == 3
   })
 }
 
@@ -276,25 +111,6 @@ test "closing ranks each vendor's chosen entry on the private scenes alone" {
     expect final_places(contest) == "1 ann 1.000000, 2 cy 0.500000, 3 bo 0.000000"
     expect places_in(anonymous().get("{contest}/leaderboard"))
       == "1 bo 1.000000, 2 ann 0.750000, 3 cy 0.250000"
-  })
-}
-
-test "entries are scored on the last answers that were accepted" {
-  with_server(() => {
-    (olga, ann) = (log_in("olga"), sign_up("ann"))
-    contest = draft_contest(olga)
-    files = [
-      bin_answers.replace(",0,", ",9,"),
-      Text(bin_answers),
-      bin_answers.replace("tea", "rice"),
-    ]
-    expect files.map(file => olga.put("{contest}/answers", file, :text).status()) == [204, 204, 400]
-    expect admit(olga, contest, "ann").status() == 201
-    expect olga.post("{contest}/open", "").status() == 200
-
-    expect enter(ann, contest, finding(3, 1)).json_at("public_score") == "0.750000"
-    finish(olga, contest)
-    expect final_places(contest) == "1 ann 0.500000"
   })
 }
 
@@ -605,30 +421,6 @@ test "an entry or a choice that races with closing counts if, and only if, it wa
   })
 }
 
-// These two run many times, each with another fault: a crash, a power loss, a full disk or a failed
-// sync.
-test "whatever fails, an accepted entry is kept, and a retry doesn't enter it twice" {
-  set_time_limit(120s)
-  with_server(() => {
-    (olga, ann) = (log_in("olga"), sign_up("ann"))
-    contest = open_contest(olga, ["ann"])
-    clients = ["a", "b"].map(key => ann.with_header("idempotency-key", key))
-    replies = simulate(() => tasks.map_index(2, i => enter(clients[i], contest, finding(i, i))))
-
-    accepted = replies.count(reply => reply.end is :status(201))
-    expect ann.get("{contest}/entries").int_at("entries.size") >= accepted
-    for i, reply in replies {
-      retry = enter(clients[i], contest, finding(i, i))
-      expect retry.status() == 201
-      if reply.end is :status(201) { expect retry.body == reply.body }
-    }
-
-    expect ann.get("{contest}/entries").int_at("entries.size") == 2
-    finish(olga, contest)
-    expect final_places(contest) == "1 ann 0.500000"
-  })
-}
-
 test "whatever fails at closing, the ranking is shown whole or not at all" {
   set_time_limit(120s)
   with_server(() => {
@@ -929,124 +721,6 @@ test "reports, a comparison and another contest's entry that arrive together all
     }))
 
     expect replies == ["0.464286", "0.321429", "(2,0,8) unclear", "0.250000"]
-  })
-}
-
-const pantry_terms = Terms {
-  title: "Pantry",
-  public_scenes: ["p"],
-  private_scenes: ["a"],
-  labels: ["egg", "jam", "milk", "tea", "Zest"],
-}
-
-const pantry_answers = """
-  scene,label,left,top,right,bottom
-  p,milk,0,0,10,10
-  p,tea,20,0,30,10
-  p,egg,40,0,50,10
-  p,Zest,60,0,70,10
-  a,milk,0,0,10,10
-  a,tea,20,0,30,10
-  """
-
-fn receipt_for(vendor: TestClient, contest: Str, lines: [Text]) -> Text {
-  receipt = enter(vendor, contest, entry_header + lines.join("\n"))
-  expect receipt.status() == 201
-  fields = ["number", "moved_public_score", "public_score", "missing_label_count", "missing_labels"]
-  fields.map(field => receipt.json_at(field)).join(" ")
-}
-
-test "a receipt warns of the labels that this entry leaves out, and a retry gets the same warning" {
-  with_server(() => {
-    (olga, ann) = (log_in("olga"), sign_up("ann"))
-    contest = open_contest(olga, ["ann"], pantry_terms, pantry_answers)
-    kill()
-    start([])
-
-    milk: Text = "p,milk,0,0,10,10,0.9"
-    retrying = ann.with_header("idempotency-key", "first-entry")
-    first = `1 true 0.250000 3 ["Zest","egg","tea"]`
-    expect receipt_for(retrying, contest, [milk]) == first
-    expect receipt_for(ann, contest, [milk, "a,tea,70,0,80,10,0", "p,jam,0,0,10,10,0.1"])
-      == `2 false 0.250000 2 ["Zest","egg"]`
-    expect receipt_for(ann, contest, pantry_answers.lines()[1..5].map(line => "{line},0.9"))
-      == "3 true 1.000000 0 []"
-    expect receipt_for(ann, contest, []) == `4 false 1.000000 4 ["Zest","egg","milk","tea"]`
-    expect ann.get("{contest}/entries").int_at("entry_to_rank") == 3
-
-    expect receipt_for(retrying, contest, [milk]) == first
-    expect ann.get("{contest}/entries").int_at("entries.size") == 4
-  })
-}
-
-test "a label whose items are all private gets no warning, just like one with no item" {
-  with_server(() => {
-    (olga, ann) = (log_in("olga"), sign_up("ann"))
-    for private_jam in ["", "\na,jam,40,0,50,10"] {
-      contest = open_contest(olga, ["ann"], pantry_terms, pantry_answers + private_jam)
-      expect receipt_for(ann, contest, []) == `1 true 0.000000 4 ["Zest","egg","milk","tea"]`
-    }
-  })
-}
-
-test "an entry with missing labels is scored and ranked like any other" {
-  with_server(() => {
-    (olga, ann) = (log_in("olga"), sign_up("ann"))
-    contest = open_contest(olga, ["ann"], pantry_terms, pantry_answers)
-    strays = ["egg", "milk", "tea", "Zest"].map(label => "p,{label},90,0,99,10,0.9")
-    expect receipt_for(ann, contest, strays) == "1 true 0.000000 0 []"
-    expect receipt_for(ann, contest, ["p,milk,0,0,10,10,0.9", "a,milk,0,0,10,10,0.9"])
-      == `2 true 0.250000 3 ["Zest","egg","tea"]`
-    finish(olga, contest)
-    expect final_places(contest) == "1 ann 0.500000"
-  })
-}
-
-// An open contest for Ann, with one item of each label in every scene.
-fn open_stocked(organizer: TestClient, labels: List<Text>) -> Text {
-  lines = labels.map(label => "p,{label},0,0,10,10\na,{label},0,0,10,10\n")
-  open_contest(
-    organizer,
-    ["ann"],
-    Terms { ..pantry_terms, labels },
-    answers_header + lines.join(""),
-  )
-}
-
-test "a receipt counts every missing label, and lists the first 20" {
-  with_server(() => {
-    ann = sign_up("ann")
-    labels = List.filled_by(25, at => "l{(at + 1).zero_pad(2)}")
-    contest = open_stocked(log_in("olga"), labels)
-    expect receipt_for(ann, contest, ["p,l03,0,0,10,10,0.9"])
-      == "1 true 0.040000 24 {json.encode(labels[..2] + labels[3..21])}"
-  })
-}
-
-test "a retry gets even the longest receipt, after a restart" {
-  with_server(() => {
-    ann = sign_up("ann").with_header("idempotency-key", "k")
-
-    // JSON takes six bytes for a control character.
-    labels = List.filled_by(20, at => "\u{1}".repeat(98) + at.zero_pad(2))
-    contest = open_stocked(log_in("olga"), labels)
-    expected = "1 true 0.000000 20 {json.encode(labels)}"
-    expect receipt_for(ann, contest, []) == expected
-    kill()
-    start([])
-    expect receipt_for(ann, contest, []) == expected
-  })
-}
-
-test "a retry's receipt is marked as a repeat, and its key can't be used for another file" {
-  with_server(() => {
-    ann = sign_up("ann").with_header("idempotency-key", "k")
-    contest = open_contest(log_in("olga"), ["ann"])
-    for is_retry in [false, true] {
-      expect enter(ann, contest, finding(0, 0)).contains("x-already-done") == is_retry
-    }
-
-    expect enter(ann, contest, finding(1, 0)).text_at("error") == "key_reused"
   })
 }
 
