@@ -30,6 +30,15 @@ const name_parts: List<Text> = [
 type NamePart = Int where 0 <= it < name_parts.size
 type NameParts = List<NamePart> where 1 <= it.size <= 6
 
+test "logging out ends that token, and no other" {
+  with_server(() => {
+    (first, second) = (sign_up("ann"), log_in("ann"))
+    contest = open_contest(log_in("olga"), ["ann"], milk_terms, milk_entry)
+    expect second.post("/logout", "").status() == 204
+    expect [second, first].map(ann => ann.get("{contest}/entries").status()) == [401, 200]
+  })
+}
+
 test "vendors whose names have an @ are admitted, ranked, reported on and compared" {
   with_server(() => {
     names = ["ann@acme.com", "Vision@Scale", "AI @ Work", "acme@", "ann+bins@acme.com"]

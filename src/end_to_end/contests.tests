@@ -31,6 +31,15 @@ test "terms that make no sense are refused" {
   })
 }
 
+test "a title can have 200 characters, and can't be blank" {
+  with_server(() => {
+    olga = log_in("olga")
+    titles = ["é".repeat(200), "x".repeat(201), " ".repeat(3)]
+    expect titles.map(title => create(olga, Terms { ..bin_terms, title }).status())
+      == [201, 400, 400]
+  })
+}
+
 test "anyone can read a contest's terms, but not which scenes are public" {
   with_server(() => {
     id = create(log_in("olga")).text_at("id")
@@ -53,6 +62,21 @@ test "the pages list each contest once" {
     expect first.int_at("contests.size") == 2 and last.int_at("contests.size") == 1
     expect [0, 1].map(at => first.text_at("contests.{at}.id")) == ids[..2]
     expect last.text_at("contests.0.id") == ids[2] and last.json_at("next") == "null"
+  })
+}
+
+test "a page lists 50 contests, unless it's given a limit from 1 to 200" {
+  with_server(() => {
+    olga = log_in("olga")
+    for _ in 0..51 { expect create(olga).status() == 201 }
+    first = anonymous().get("/contests")
+    last = anonymous().get("/contests?from={first.text_at("next")}")
+    expect first.int_at("contests.size") == 50
+    expect last.int_at("contests.size") == 1 and last.json_at("next") == "null"
+    expect anonymous().get("/contests?limit=200").int_at("contests.size") == 51
+    for limit in [0, 201] {
+      expect anonymous().get("/contests?limit={limit}").status() == 400
+    }
   })
 }
 

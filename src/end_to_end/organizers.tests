@@ -3,7 +3,7 @@ import server/scenarios { TestClient, anonymous, start }
 import /src/main { with_server }
 import ./fixtures { milk_entry, milk_terms }
 import ./steps {
-  close, create, enter, final_places, finish, log_in, open_contest, send_password, sign_up,
+  admit, close, create, enter, final_places, finish, log_in, open_contest, send_password, sign_up,
 }
 
 with scenarios
@@ -48,6 +48,17 @@ test "a new organizer retires the old one, and no later start brings her back" {
       expect send_password("/login", "olga").text_at("error") == "shut_out"
       expect [olga, oscar, bo].map(it => it.get("{contest}/vendors").status()) == [401, 200, 403]
     }
+  })
+}
+
+test "a retired organizer can't be a vendor, and her name stays taken" {
+  with_server(() => {
+    contest = open_contest(log_in("olga"), [])
+    restart_with_organizer("oscar")
+    admitting = admit(log_in("oscar"), contest, "olga")
+    expect admitting.status() == 409 and admitting.text_at("error") == "is_organizer"
+    joining = send_password("/join", "Olga")
+    expect joining.status() == 409 and joining.text_at("error") == "taken"
   })
 }
 

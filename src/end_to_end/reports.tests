@@ -178,6 +178,16 @@ test "a report's bad parameters are refused, before or after closing" {
   })
 }
 
+test "a precision can have three places and an overlap two, even if the last are zeros" {
+  with_server(() => {
+    Groceries { contest, olga, ann, .. } = Groceries()
+    finish(olga, contest)
+    options = ["precision=0.900", "overlap=0.50", "precision=0.9000", "overlap=0.500"]
+    expect options.map(option => ann.get("{contest}/report?vendor=ann&{option}").status())
+      == [200, 200, 400, 400]
+  })
+}
+
 test "a report needs the ranking, and a vendor who's in it" {
   with_server(() => {
     Groceries { contest, olga, ann, cy } = Groceries()

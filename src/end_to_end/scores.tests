@@ -1,12 +1,23 @@
 // The scores that receipts, the leaderboard and the ranking show.
-import server/scenarios { anonymous, kill, start }
+import server/scenarios { TestClient, anonymous, kill, start }
 import /src/main { with_server }
-import ./fixtures { Terms, bin_terms, entry_header, finding, milk_terms }
+import ./fixtures {
+  Terms, answers_header, bin_terms, entry_header, finding, milk_entry, milk_terms,
+}
 import ./steps {
   choose, enter, final_places, finish, log_in, open_contest, places_in, sign_up, tally_in,
 }
 
 with scenarios
+
+// Runs a contest in which Ann sends these lines as her one entry, and returns its ranking.
+fn ranking_of(ann: TestClient, lines: [Text], answers: Str = milk_entry) -> Text {
+  olga = log_in("olga")
+  contest = open_contest(olga, ["ann"], milk_terms, answers)
+  expect enter(ann, contest, entry_header + lines.join("\n")).status() == 201
+  finish(olga, contest)
+  final_places(contest)
+}
 
 // Lines for a row of boxes in the private scene.
 fn row_of_milk(count: Size, top: Int) -> Text {
@@ -120,6 +131,24 @@ test "an entry scores the same with its lines in any order" {
     expect places_in(anonymous().get("{contest}/leaderboard")) == "1 ann 0.083000, 1 bo 0.083000"
     finish(olga, contest)
     expect final_places(contest) == "1 ann 0.166667, 1 bo 0.166667"
+  })
+}
+
+test "a box that overlaps two items equally takes the leftmost, whichever is listed first" {
+  (left, right) = ("a,milk,0,0,10,10", "a,milk,2,0,12,10")
+  (first, second) = each((right, left), (left, right))
+  answers = answers_header + "p,milk,0,0,10,10\n{first}\n{second}"
+  with_server(() => {
+    expect ranking_of(sign_up("ann"), ["a,milk,1,0,11,10,0.9", "{left},0.8"], answers)
+      == "1 ann 0.500000"
+  })
+}
+
+test "confidences that are the same to nine places tie" {
+  with_server(() => {
+    (ann, hit, miss) = (sign_up("ann"), "a,milk,0,0,10,10", "a,milk,50,0,60,10")
+    expect ranking_of(ann, ["{hit},0.9999999999", "{miss},0.9999999998"]) == "1 ann 0.500000"
+    expect ranking_of(ann, ["{hit},0.999999999", "{miss},0.999999998"]) == "1 ann 1.000000"
   })
 }
 
