@@ -2,7 +2,7 @@
 // by the caller's id, so no request can name another vendor's.
 import error
 import json { Json }
-import server/http { Created, Reply, Request, Response, SignedIn }
+import server/http { Request, Response, SignedIn }
 import server/saved_state { Tx }
 import server/verbs { Verbs }
 import ./boxes { MinOverlap }
@@ -11,6 +11,7 @@ import ./contest { Entry, Vendor }
 import ./ladder { EntryNumber }
 import ./matching { Answers }
 import ./missing { MissingLabels }
+import ./receipts { Outcome }
 import ./scored { Scored }
 import ./scoring { Score }
 import ./state { State, database }
@@ -31,16 +32,6 @@ pub fn find_vendor(state: State, id: Str, user_id: Str) -> Vendor {
     else fail error.forbidden("the organizer hasn't admitted you", code: "not_a_vendor")
 }
 
-pub data Receipt is Json {
-  number: Int,
-  moved_public_score: Bool,
-  public_score: Score,
-
-  // `submit` fills these in after `add_entry`, so that a warning has no say in what's saved.
-  missing_label_count: Int? = none,
-  missing_labels: List<Text>? = none,
-}
-
 // All that an entry's file is read and scored by.
 pub data PublicTest { catalog: Frozen<Catalog>, answers: Frozen<Answers>, least: MinOverlap }
 
@@ -53,28 +44,14 @@ fn submit(caller: SignedIn<Text>, request: Request, id: Str, file: http.Body) ->
     file.bytes.size,
     () => read_and_score(given, file.bytes),
     ((scored, warning)) => {
-      stored = database.write(request, caller, (state, tx) => {
-        receipt = add_entry(edit state, tx, id, scored)
-        Created(Receipt { ..receipt, missing_label_count: warning.count }).respond()
+      kept = database.write(request, caller, (state, tx) => {
+        outcome = add_entry(edit state, tx, id, scored)
+        receipts.to_store(outcome, warning.count)
       })
 
-      add_missing_labels(stored, warning.names)
+      receipts.to_send(kept, warning.names)
     },
   )
-}
-
-// When the store is short of memory or disk, it keeps no reply of over 2,000 bytes for a retry, and
-// the names alone can be longer. So they're added afterward. A retry has the same file, and so the
-// same names.
-fn add_missing_labels(take stored: Response, names: List<Text>) -> Response {
-  body = stored.bytes()?.utf8() else panic("a receipt is text, and has no secret")
-  receipt = json.try_decode<Receipt>(body) else panic("an entry's write replies with a receipt")
-
-  // It was first sent before receipts had a warning.
-  if receipt.missing_label_count is none { return stored }
-
-  whole = Created(Receipt { ..receipt, missing_labels: names }).respond()
-  if stored.is_repeat { whole.as_repeat() } else { whole }
 }
 
 // It lets a closed contest through, so that a retry of an entry that was in time gets its receipt.
@@ -105,7 +82,7 @@ fn read_and_score(given: PublicTest, file: [u8]) -> (Scored, MissingLabels) {
   (Scored(given.answers, predictions, given.least), warning)
 }
 
-pub fn add_entry(edit state: State, tx: Tx, id: Str, scored: Scored) -> Receipt {
+pub fn add_entry(edit state: State, tx: Tx, id: Str, scored: Scored) -> Outcome {
   // The boxes are saved under the receipt's number, and a choice that's been made stays as it is.
   claim if succeeds {
     state.predictions.row((id, tx.user_id, result.number)) == scored.predictions
@@ -139,7 +116,7 @@ pub fn add_entry(edit state: State, tx: Tx, id: Str, scored: Scored) -> Receipt 
   key = (Text(id), tx.user_id, number)
   state.entries.insert(key, Entry { received_at: tx.now, box_count: scored.predictions.size })
   state.predictions.insert(key, scored.predictions)
-  Receipt {
+  Outcome {
     number,
     moved_public_score: standing.entry == number,
     public_score: standing.shown(contest.step),
