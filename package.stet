@@ -10,7 +10,7 @@ limits src/main.stet
   nobody may use saved_state.Tx.skip_proof
   // A request's long work has to wait its turn, or a rush of them could fill the memory.
   only src/turns may use http.Request.compute
-  // It passes over a name with an @, since no address is ever confirmed here.
+  // It passes over a name with an @. Use `accounts.find_by_name`.
   nobody may use members.Members.by_name
   // An organizer who has been retired stays so, and keeps their name from being used again.
   nobody may use members.enable, members.remove_account

@@ -1,7 +1,7 @@
-// Signing up, logging in and out, and who the organizer is. An account can't be deleted, since its
-// entries are part of a contest's record.
+// Signing up, logging in and out, finding an account, and who the organizer is. An account can't be
+// deleted, since its entries are part of a contest's record.
 import server/http { Anyone, NoLimit, Request, Response, SignedIn }
-import server/members
+import server/members { Members }
 import server/verbs { Verbs }
 import ./state { database, organizer_role }
 
@@ -26,6 +26,15 @@ fn log_in(_: Anyone<NoLimit>, request: Request) -> Response {
 
 fn log_out(caller: SignedIn<Text>, request: Request) -> Response {
   members.log_out(request, caller, database)
+}
+
+pub data Account { id: Text, name: Text, role: Int }
+
+// An email address is just a name here, and is never confirmed. `Members.by_name` passes over an
+// address that isn't confirmed, so it would never find ann@acme.com.
+pub fn find_by_name(everyone: Members, name: Str) -> Account? {
+  member = try everyone.any_by_name(name)
+  Account { id: member.id, name: member.name, role: member.role }
 }
 
 // If no account has the name in the settings, this makes it the organizer. Every earlier one is

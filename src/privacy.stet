@@ -6,6 +6,7 @@
 // one for each new route.
 import error
 import server/saved_state { Tx }
+import ./accounts { Account }
 import ./boxes { MinOverlap }
 import ./closing
 import ./contests
@@ -64,8 +65,7 @@ pub fn open(edit worlds: Worlds, id: Str) -> ProofOnly<Bool> fails nothing {
   worlds.agree_on(state => contests.open_draft(edit state, id))
 }
 
-pub fn admit(edit worlds: Worlds, id: Str, account: vendors.Account?) -> ProofOnly<Bool>
-    fails nothing {
+pub fn admit(edit worlds: Worlds, id: Str, account: Account?) -> ProofOnly<Bool> fails nothing {
   claim result
 
   worlds.agree_on(state => vendors.add_vendor(edit state, id, account))

@@ -4,6 +4,7 @@ import format { Flat }
 import json { Json }
 import server/http { Later, MaybeStaff, Request, Staff }
 import server/verbs { Verbs }
+import ./accounts
 import ./boxes { MinOverlap }
 import ./breakdown { Breakdown, Counts }
 import ./closing
@@ -23,7 +24,7 @@ pub fn add_routes(edit router: http.Router<Text>) {
   })
 }
 
-fn account_id(name: Str) -> Text? { database.members().any_by_name(name)?.id }
+fn account_id(name: Str) -> Text? { accounts.find_by_name(database.members(), name)?.id }
 
 // The entry that a vendor was ranked on, and the answers that it was scored against.
 data RankedEntry {

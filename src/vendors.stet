@@ -3,6 +3,7 @@ import error
 import json { Json }
 import server/http { Created, Reply, Request, Response, Staff }
 import server/verbs { Verbs }
+import ./accounts { Account }
 import ./contest { Vendor }
 import ./state { State, database, organizer_role, vendors_in }
 
@@ -16,12 +17,9 @@ pub fn add_routes(edit router: http.Router<Text>) {
 pub data Admission is Json { name: Text }
 pub data Admitted is Json { vendors: List<Text> }
 
-pub data Account { id: Text, name: Text, role: Int }
-
 fn admit(organizer: Staff<Text>, request: Request, id: Str, admission: Admission) -> Response {
   database.write(request, organizer, (state, tx) => {
-    account = tx.members.any_by_name(admission.name)
-      .map(it => Account { id: it.id, name: it.name, role: it.role })
+    account = accounts.find_by_name(tx.members, admission.name)
     Created(add_vendor(edit state, id, account)).respond()
   })
 }
