@@ -118,3 +118,11 @@ pub fn ranking(state: State, id: Str) -> Ranking {
 
   Ranking { places: places.in_order(finishers) }
 }
+
+// Fails with 409 until the contest has closed and every finalist has a score. It works out the
+// ranking just for its refusals, so that the two can't disagree.
+pub fn check_ranking_is_shown(state: State, id: Str) {
+  claim succeeds == (ranking(state, id) returns _)
+
+  _ = ranking(state, id)
+}

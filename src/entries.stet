@@ -26,10 +26,15 @@ pub fn add_routes(edit router: http.Router<Text>) {
   router.with(uploads.route_options, group => group.write("POST /contests/:id/entries", submit))
 }
 
-pub fn find_vendor(state: State, id: Str, user_id: Str) -> Vendor {
+fn find_vendor(state: State, id: Str, user_id: Str) -> Vendor {
   _ = state.contest(id)
   state.vendors.get((id, user_id))
     else fail error.forbidden("the organizer hasn't admitted you", code: "not_a_vendor")
+}
+
+// Fails with 404 if there's no such contest, and with 403 if it hasn't admitted this account.
+pub fn check_is_admitted(state: State, id: Str, user_id: Str) {
+  _ = find_vendor(state, id, user_id)
 }
 
 // All that an entry's file is read and scored by.
@@ -56,7 +61,7 @@ fn submit(caller: SignedIn<Text>, request: Request, id: Str, file: http.Body) ->
 
 // It lets a closed contest through, so that a retry of an entry that was in time gets its receipt.
 pub fn public_test(state: State, id: Str, user_id: Str) -> PublicTest {
-  _ = find_vendor(state, id, user_id)
+  check_is_admitted(state, id, user_id)
   (contest, catalog) = (state.contest(id), state.catalog(id))
   if contest.phase != :closed { contest.check_phase(:open) }
   answers = state.public_answers.get(id) else panic("a contest opens only with answers")

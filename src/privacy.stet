@@ -117,33 +117,34 @@ pub fn show_ranking(edit worlds: Worlds, id: Str) -> ProofOnly<Bool> fails nothi
 }
 
 // What a report or a comparison checks before it waits for a turn.
-pub fn find_ranked(edit worlds: Worlds, id: Str, account: Text?) -> ProofOnly<Bool> fails nothing {
+pub fn find_ranked(edit worlds: Worlds, id: Str, account_id: Text?) -> ProofOnly<Bool>
+    fails nothing {
   claim result
 
-  worlds.agree_on(state => reports.find_ranked(state, id, account))
+  worlds.agree_on(state => reports.find_ranked(state, id, account_id))
 }
 
 pub fn show_report(
   edit worlds: Worlds,
   id: Str,
-  account: Text?,
+  account_id: Text?,
   asked: reports.ReportOptions,
 ) -> ProofOnly<Bool> fails nothing {
   claim result
 
   if worlds.one.contests.get(id)?.phase == :closed { return proof_only(true) }
-  worlds.agree_on(state => reports.report(state, id, account, asked))
+  worlds.agree_on(state => reports.report(state, id, account_id, asked))
 }
 
 pub fn show_comparison(
   edit worlds: Worlds,
   id: Str,
-  vendor: Text?,
-  against: Text?,
+  vendor_id: Text?,
+  rival_id: Text?,
   overlap: MinOverlap?,
 ) -> ProofOnly<Bool> fails nothing {
   claim result
 
   if worlds.one.contests.get(id)?.phase == :closed { return proof_only(true) }
-  worlds.agree_on(state => reports.comparison(state, id, vendor, against, overlap))
+  worlds.agree_on(state => reports.comparison(state, id, vendor_id, rival_id, overlap))
 }

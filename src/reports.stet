@@ -13,7 +13,7 @@ import ./entries
 import ./groups { Tally, Verdict }
 import ./matching { Answers, Prediction }
 import ./scoring { Score }
-import ./state { EntryKey, State, database }
+import ./state { State, database }
 import ./turns
 import ./uploads { Billionths }
 
@@ -24,49 +24,59 @@ pub fn add_routes(edit router: http.Router<Text>) {
   })
 }
 
-fn account_id(name: Str) -> Text? { accounts.find_by_name(database.members(), name)?.id }
+fn account_id_of(name: Str) -> Text? { accounts.find_by_name(database.members(), name)?.id }
+
+// `id` is their account's, and `entry` is the number of the one that they were ranked on.
+pub data RankedVendor { id: Text, name: Text, entry: Int }
+
+// `account_id` is none if nobody has the name that was asked for. That gets its 404 only once the
+// ranking is shown, like any other name that isn't in it.
+pub fn find_ranked(state: State, id: Str, account_id: Text?) -> RankedVendor {
+  // There's nothing to find before closing, and after it just the entry that the vendor is ranked
+  // on.
+  claim if succeeds {
+    state.contests.row(id)?.phase == :closed
+      and account_id == result.id
+      and state.vendors.row((id, result.id)) is some(own)
+      and own.name == result.name
+      and own.entry_to_rank() == result.entry
+  }
+
+  closing.check_ranking_is_shown(state, id)
+  vendor_id = account_id else fail not_ranked()
+  vendor = state.vendors.get((id, vendor_id)) else fail not_ranked()
+  entry = vendor.entry_to_rank() else fail not_ranked()
+  RankedVendor { id: vendor_id, name: vendor.name, entry }
+}
+
+fn not_ranked() -> error.Error { error.not_found("no vendor of that name is ranked") }
+
+// Fails as `find_ranked` does. A handler calls it before it gets in line, so that a request that
+// will be refused doesn't wait for a turn.
+fn check_is_ranked(request: Request, id: Str, account_id: Text?) {
+  _ = database.read(request, state => find_ranked(state, id, account_id))
+}
 
 // The entry that a vendor was ranked on, and the answers that it was scored against.
 data RankedEntry {
-  vendor: Text,
+  vendor_name: Text,
   number: Int,
   final_score: Score,
   predictions: Frozen<List<Prediction>>,
   answers: Frozen<Answers>,
 }
 
-// Returns the vendor's name and their entry's key. It's quick, so a handler calls it first too, and
-// a request that will be refused doesn't wait for a turn.
-pub fn find_ranked(state: State, id: Str, account: Text?) -> (Text, EntryKey) {
-  // There's nothing to find before closing, and after it just the entry that the vendor is ranked
-  // on.
-  claim if succeeds {
-    state.contests.row(id)?.phase == :closed
-      and account is some(asked)
-      and state.vendors.row((id, asked)) is some(own)
-      and own.entry_to_rank() is some(ranked)
-      and result == (own.name, (id, asked, ranked))
-  }
-
-  _ = closing.ranking(state, id)
-  vendor_id = account else fail not_ranked()
-  vendor = state.vendors.get((id, vendor_id)) else fail not_ranked()
-  number = vendor.entry_to_rank() else fail not_ranked()
-  (vendor.name, (id, vendor_id, number))
-}
-
-fn ranked_entry(state: State, id: Str, account: Text?) -> RankedEntry {
-  (vendor, key) = find_ranked(state, id, account)
+fn ranked_entry(state: State, id: Str, account_id: Text?) -> RankedEntry {
+  ranked = find_ranked(state, id, account_id)
   RankedEntry {
-    vendor,
-    number: key.2,
-    final_score: state.final_scores.get((id, key.1)) else panic("a ranked vendor has a score"),
-    predictions: state.predictions.get(key) else panic("an entry is never removed"),
+    vendor_name: ranked.name,
+    number: ranked.entry,
+    final_score: state.final_scores.get((id, ranked.id)) else panic("a ranked vendor has a score"),
+    predictions: state.predictions.get((id, ranked.id, ranked.entry))
+      else panic("an entry is never removed"),
     answers: state.unsealed_answers(id) else panic("a contest that has a ranking has closed"),
   }
 }
-
-fn not_ranked() -> error.Error { error.not_found("no vendor of that name is ranked") }
 
 type VendorName = Text where not it.is_empty(), "can't be empty"
 data Subject is http.Query { vendor: VendorName }
@@ -97,32 +107,32 @@ fn show_report(
   subject: Later<Subject>,
   options: Later<ReportOptions>,
 ) -> Report {
-  account = allowed_subject(asker, id, subject)
+  account_id = allowed_subject(asker, id, subject)
   asked = options.read()
-  _ = database.read(request, state => find_ranked(state, id, account))
+  check_is_ranked(request, id, account_id)
   turns.explain(
     asker.caller.id,
-    () => database.read(request, state => report(state, id, account, asked)),
+    () => database.read(request, state => report(state, id, account_id, asked)),
   )
 }
 
 // Returns the id of the account that's asked about, if anyone has that name. A vendor is refused in
 // the same way whether or not a name is a rival's.
 fn allowed_subject(asker: MaybeStaff<Text>, id: Str, subject: Later<Subject>) -> Text? {
-  if asker.staff is not none { return account_id(subject.read().vendor) }
-  _ = entries.find_vendor(database.state(), id, asker.caller.id)
-  if account_id(subject.read().vendor) != asker.caller.id {
+  if asker.staff is not none { return account_id_of(subject.read().vendor) }
+  entries.check_is_admitted(database.state(), id, asker.caller.id)
+  if account_id_of(subject.read().vendor) != asker.caller.id {
     fail error.forbidden("a vendor can ask only for their own report")
   }
 
   asker.caller.id
 }
 
-pub fn report(state: State, id: Str, account: Text?, asked: ReportOptions) -> Report {
+pub fn report(state: State, id: Str, account_id: Text?, asked: ReportOptions) -> Report {
   // It's the breakdown of the vendor's ranked entry, on their contest's private answers. At the
   // contest's own overlap, its score is the one in the ranking.
   claim if succeeds {
-    account is some(vendor_id)
+    account_id is some(vendor_id)
       and state.vendors.row((id, vendor_id))?.entry_to_rank() == result.entry
       and state.predictions.row((id, vendor_id, result.entry)) is some(boxes)
       and state.unsealed_answers(id) is some(answers)
@@ -138,13 +148,13 @@ pub fn report(state: State, id: Str, account: Text?, asked: ReportOptions) -> Re
     result.overlap == (asked.overlap else state.contests.row(id)?.min_overlap)
   }
 
-  entry = ranked_entry(state, id, account)
+  entry = ranked_entry(state, id, account_id)
   own_overlap = state.contest(id).min_overlap
   overlap = asked.overlap else own_overlap
   explained = Breakdown(entry.answers, entry.predictions, overlap, asked.precision)
   catalog = state.catalog(id)
   Report {
-    vendor: entry.vendor,
+    vendor: entry.vendor_name,
     entry: entry.number,
     precision: asked.precision,
     overlap,
@@ -183,30 +193,31 @@ fn show_comparison(
   id: Str,
   asked: Pairing,
 ) -> Comparison {
-  (vendor, against) = (account_id(asked.vendor), account_id(asked.against))
-  for account in [vendor, against] {
-    _ = database.read(request, state => find_ranked(state, id, account))
-  }
-
+  (vendor_id, rival_id) = (account_id_of(asked.vendor), account_id_of(asked.against))
+  check_is_ranked(request, id, vendor_id)
+  check_is_ranked(request, id, rival_id)
   turns.explain(
     organizer.id,
-    () => database.read(request, state => comparison(state, id, vendor, against, asked.overlap)),
+    () => database.read(
+      request,
+      state => comparison(state, id, vendor_id, rival_id, asked.overlap),
+    ),
   )
 }
 
 pub fn comparison(
   state: State,
   id: Str,
-  vendor: Text?,
-  against: Text?,
+  vendor_id: Text?,
+  rival_id: Text?,
   asked_overlap: MinOverlap?,
 ) -> Comparison {
-  (entry, rival) = (ranked_entry(state, id, vendor), ranked_entry(state, id, against))
+  (entry, rival) = (ranked_entry(state, id, vendor_id), ranked_entry(state, id, rival_id))
   overlap = asked_overlap else state.contest(id).min_overlap
   tally = groups.compare(entry.answers, entry.predictions, rival.predictions, overlap)
   Comparison {
-    vendor: entry.vendor,
-    against: rival.vendor,
+    vendor: entry.vendor_name,
+    against: rival.vendor_name,
     overlap,
     tally: Flat(tally),
     verdict: tally.verdict(),
