@@ -19,7 +19,7 @@ pub fn add_routes(edit router: http.Router<Text>) {
     group.write("POST /contests", create)
   })
 
-  router.with(uploads.route_options, group => group.write("PUT /contests/:id/answers", set_answers))
+  router.with(turns.upload_options, group => group.write("PUT /contests/:id/answers", set_answers))
   router.write("POST /contests/:id/open", open)
 }
 

@@ -23,7 +23,7 @@ const max_entries = 100
 pub fn add_routes(edit router: http.Router<Text>) {
   router.read("GET /contests/:id/entries", list)
   router.write("PUT /contests/:id/choice", choose)
-  router.with(uploads.route_options, group => group.write("POST /contests/:id/entries", submit))
+  router.with(turns.upload_options, group => group.write("POST /contests/:id/entries", submit))
 }
 
 fn find_vendor(state: State, id: Str, user_id: Str) -> Vendor {

@@ -52,8 +52,6 @@ fn main() {
     max_body: 65_536,
     logged_params: ["id"],
     staff_role: organizer_role,
-
-    // In a rush, a large file waits for the memory to be read into, before it can wait for a turn.
     queue_timeout: turns.max_wait,
   }
 

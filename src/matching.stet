@@ -5,8 +5,9 @@ import ./boxes { MinOverlap, Rect, overlap }
 pub type SceneNumber = u16
 pub type LabelNumber = u16
 
-// In billionths.
+// A confidence is kept as a whole number of billionths. Files and replies have it as a decimal.
 pub type Confidence = Int where 0 <= it <= 1_000_000_000
+pub type Billionths = Decimal(9)
 
 pub data Item { label: LabelNumber, box: Rect }
 pub Item is Ordered

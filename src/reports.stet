@@ -11,14 +11,13 @@ import ./closing
 import ./cutoff { Precision }
 import ./entries
 import ./groups { Tally, Verdict }
-import ./matching { Answers, Prediction }
+import ./matching { Answers, Billionths, Prediction }
 import ./scoring { Score }
 import ./state { State, database }
 import ./turns
-import ./uploads { Billionths }
 
 pub fn add_routes(edit router: http.Router<Text>) {
-  router.with(http.Options { cpu: 60s, time_limit: 5m }, group => {
+  router.with(turns.report_options, group => {
     group.read("GET /contests/:id/report", show_report)
     group.read("GET /contests/:id/comparison", show_comparison)
   })
@@ -110,7 +109,7 @@ fn show_report(
   account_id = allowed_subject(asker, id, subject)
   asked = options.read()
   check_is_ranked(request, id, account_id)
-  turns.explain(
+  turns.in_report_line(
     asker.caller.id,
     () => database.read(request, state => report(state, id, account_id, asked)),
   )
@@ -196,7 +195,7 @@ fn show_comparison(
   (vendor_id, rival_id) = (account_id_of(asked.vendor), account_id_of(asked.against))
   check_is_ranked(request, id, vendor_id)
   check_is_ranked(request, id, rival_id)
-  turns.explain(
+  turns.in_report_line(
     organizer.id,
     () => database.read(
       request,

@@ -4,7 +4,7 @@ import tasks
 fn endings(file_sizes: [Size]) -> List<Text> {
   start = Clock.monotonic()
   tasks.map(file_sizes, size => {
-    _ = in_turn(size, () => Timer.sleep(100s)) catch e { return "error {e.status}" }
+    _ = in_upload_line(size, () => Timer.sleep(100s)) catch e { return "error {e.status}" }
     "{(Clock.monotonic() - start).seconds()} s"
   })
 }
@@ -25,7 +25,7 @@ test "a file that has waited for four minutes is refused" {
 // These callers each ask for a report at once. Returns how many are told that the server is busy.
 fn busy_count(caller_ids: [Text], each_takes: Duration = 1ms) -> Int {
   refused = tasks.map(caller_ids, caller_id => {
-    _ = explain(caller_id, () => Timer.sleep(each_takes)) catch e {
+    _ = in_report_line(caller_id, () => Timer.sleep(each_takes)) catch e {
       return e.status == 503 and e.code == "busy"
     }
 

@@ -5,15 +5,11 @@
 // after it, and the order of an entry's lines would then change its score.
 import csv
 import error
-import server/http
 import ./boxes { Coordinate, MinOverlap, Rect }
 import ./catalog { Catalog, number_of }
 import ./halves { Halves, Listed }
-import ./matching { Answers, Confidence, Item, Prediction, SceneNumber }
+import ./matching { Answers, Billionths, Confidence, Item, Prediction, SceneNumber }
 import ./scoring
-
-// The limits for a route that takes one of these files.
-pub const route_options = http.Options { max_body: 64 << 20, cpu: 60s, time_limit: 5m }
 
 const max_lines = 500_000
 const max_columns = 50
@@ -25,7 +21,6 @@ const item_columns: List<Literal> = ["scene", "label", "left", "top", "right", "
 const entry_columns: List<Literal> = item_columns + ["confidence"]
 
 type Pixels = Decimal(2)
-pub type Billionths = Decimal(9)
 
 // A file that has been cut after the line that names its columns.
 data Sheet { header: Str, header_number: Size, body: Str }
