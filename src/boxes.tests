@@ -1,3 +1,6 @@
+// Strips all have the same top and bottom, so their overlap can be read from their ends.
+pub fn strip(left: Int, right: Int) -> Rect { Rect { left, top: 0, right, bottom: 10 } }
+
 type Cell = Int where -3 <= it <= 6
 type Side = Int where 1 <= it <= 6
 data SmallRect { left: Cell, top: Cell, width: Side, height: Side }

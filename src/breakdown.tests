@@ -1,9 +1,7 @@
 import random
-import ./boxes { Rect }
+import ./boxes { strip }
 import ./matching { Item }
 import ./model { Guess, Spot, answers_of, entry_of, model_overlap, model_target }
-
-fn strip(left: Int, right: Int) -> Rect { Rect { left, top: 0, right, bottom: 10 } }
 
 // The scene has an item of the prediction's label from 0 to 10, and one of another from 4 to 14.
 fn false_alarm_at(left: Int, right: Int) -> Column {
@@ -22,7 +20,7 @@ test "touching its own item, or barely overlapping another label's, leaves a pre
   expect false_alarm_at(10, 14) == :stray
 }
 
-// A plain model, from the ticket's words. It matches each level afresh, and ranks nothing.
+// A plain model of README.md's rules for a report. It matches each level afresh, and ranks nothing.
 fn model_found(truth: [Spot], kept: [Guess], least: MinOverlap) -> Int {
   Set.of(kept.filter_map(guess => model_target(truth, guess.spot, least))).size
 }

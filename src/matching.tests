@@ -1,4 +1,4 @@
-fn strip(left: Int, right: Int) -> Rect { Rect { left, top: 0, right, bottom: 10 } }
+import ./boxes { strip }
 
 fn guess(left: Int, right: Int) -> Prediction {
   Prediction { confidence: 1, scene: 0, label: 0, box: strip(left, right) }

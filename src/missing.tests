@@ -1,6 +1,7 @@
 import ./boxes { Rect }
 import ./catalog { Catalog, Name, number_of }
 import ./matching { Item }
+import ./model { Few }
 
 const box = Rect { left: 0, top: 0, right: 1, bottom: 1 }
 
@@ -34,7 +35,6 @@ test "all are counted, and at most 20 are listed" {
   expect missing.count == count and missing.names.size == listed
 }
 
-type Few = Int where 0 <= it <= 3
 type Product = Int where 0 <= it < 40
 
 test "missing labels agree with a plain model" (item_counts: [Few; 40], guesses: List<Product>) {

@@ -2,8 +2,8 @@
 // `stet prove` proves it. Only final scores, reports and comparisons are made from those answers,
 // and `State.rules` allows no final score before closing.
 //
-// There's a function for each way that a route reads or changes a contest that hasn't closed. Add
-// one for each new route.
+// Creating a contest and closing one aren't covered here. There's a function for each other way
+// that a route reads or changes a contest that hasn't closed. Add one for each new route.
 import error
 import server/saved_state { Tx }
 import ./accounts { Account }

@@ -128,8 +128,7 @@ test "an entry can't be edited" {
 
 test "an entry can't be taken back" {
   var before = state_in(:open)
-  before.entries.insert(("c", "ann", 1), Entry { received_at: Moment.epoch(), box_count: 0 })
-  before.predictions.insert(("c", "ann", 1), Frozen.of(List<Prediction>()))
+  add_entry(edit before, "ann", 1)
   expect not is_allowed(before, "ann", state => state.entries.remove(("c", "ann", 1)))
   expect not is_allowed(before, "ann", state => state.predictions.remove(("c", "ann", 1)))
 }

@@ -135,9 +135,17 @@ test "a file can have 50 columns, and no more" {
 }
 
 // With few choices, lines tie, repeat and overlap. A note may have a stray quote.
-type Few = Int where 0 <= it <= 2
+type OneOfThree = Int where 0 <= it <= 2
 type Note = plain | quoted | opens_quote | closes_quote
-data Line { scene: Few, left: Few, confidence: Few, note: Note, ends_in_cr: Bool, is_blank: Bool }
+
+data Line {
+  scene: OneOfThree,
+  left: OneOfThree,
+  confidence: OneOfThree,
+  note: Note,
+  ends_in_cr: Bool,
+  is_blank: Bool,
+}
 
 fn Line.text(self, has_stray_quotes: Bool) -> Text {
   note = match @note {
