@@ -7,13 +7,13 @@ import random
 import settings
 import tasks
 import web
-import /test/driver { Terms, open_contest, sign_in, start, upload }
+import /test/driver { Terms, header, open_contest, sign_in, start, upload }
 
 fn name(number: Int) -> Text { "{number}".pad_start(42, 'x') }
 
 // 500 scenes of 1,000 overlapping boxes, in 59 MB. It serves as the answers too.
 fn full_entry() -> Text {
-  var file = "scene,label,left,top,right,bottom,confidence\n", rng = random.new(1)
+  var file = "{header}\n", rng = random.new(1)
   for scene in 0..500 {
     for at in 0..1_000 {
       file.add("{name(scene)},{name(0)},{at},0,{at + 5_000},100,{rng.float().to_fixed(14)}\n")

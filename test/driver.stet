@@ -17,6 +17,9 @@ pub data Terms is Json {
 data Contest is Json { id: Text }
 data Admission is Json { name: Text }
 
+// The first line of an entry, without its line break. It serves for the answers too.
+pub const header = "scene,label,left,top,right,bottom,confidence"
+
 const password = "a long password"
 
 // Starts the server, and waits until it says that it's ready.
