@@ -1,11 +1,16 @@
 # Hidden Test Set Challenge
 
-An HTTP service that scores vendors' grocery detection results against secret answers. While a
-contest is open, a public leaderboard scores entries on a few scenes, and moves only on a clear
-improvement. At closing, each vendor's chosen entry is ranked on the remaining scenes. Reports and
-comparisons then explain that ranking.
+This HTTP service helps a robotic grocery warehouse choose whose software best finds the items in a
+bin. An organizer sets up a contest on some scenes, which are pictures of bins, and uploads the
+secret answers: a box and a label for each true item. Vendors send entries, which hold their
+software's predictions, and the service scores them. It never handles the pictures themselves.
 
-## Running it
+While a contest is open, a leaderboard scores entries on a few public scenes, and moves only on a
+clear improvement. At closing, each vendor's chosen entry is ranked on the rest, which are the
+private scenes. Reports and comparisons then explain that ranking.
+
+## Running a contest
+Build the server and start it. It runs until you press Ctrl-C, so give it a terminal of its own.
 
     stet build
     ORGANIZER_NAME=olga ORGANIZER_PASSWORD='a long password' tmp/main
@@ -13,34 +18,67 @@ comparisons then explain that ranking.
 The first start makes that account the organizer. HOST and PORT say where to listen (127.0.0.1 and
 8080), and DATA is the data folder (data/). That folder holds the answers unencrypted.
 
-Here's a whole contest, with curl and Python:
+Once the server is listening, run the rest in a second terminal. It needs Python 3 and curl 7.82 or
+later. First, Olga logs in, and a vendor named Ann joins. A name can join only once, so to repeat
+the example on the same data, change `join` to `login`.
 
 ```sh
 url=http://127.0.0.1:8080
+call() { curl -sS -w '(%{http_code})\n' "$@"; }
 field() { python3 -c "import json, sys; print(json.load(sys.stdin)['$1'])"; }
-token() { curl -s $url/$1 --json "{\"name\":\"$2\",\"password\":\"a long password\"}" | field token; }
+token() { curl -sS $url/$1 --json "{\"name\":\"$2\",\"password\":\"a long password\"}" | field token; }
 olga="Authorization: Bearer $(token login olga)"
 ann="Authorization: Bearer $(token join ann)"
+```
 
-contest=$url/contests/$(curl -s $url/contests -H "$olga" --json '{"title":"Bin picking",
+Olga creates a contest, uploads its answers, admits Ann and opens it. Each `call` prints one line,
+with the reply and then its status. Your contest will have another id.
+
+```sh
+contest=$url/contests/$(curl -sS $url/contests -H "$olga" --json '{"title":"Bin picking",
   "public_scenes":["bin-1"],"private_scenes":["bin-2"],"labels":["milk","tea"]}' | field id)
-curl -X PUT $contest/answers -H "$olga" --data-binary 'scene,label,left,top,right,bottom
+call -X PUT $contest/answers -H "$olga" --data-binary 'scene,label,left,top,right,bottom
 bin-1,milk,10,10,50,90
 bin-2,milk,10,10,50,90
 bin-2,tea,60,10,90,40'
-curl $contest/vendors -H "$olga" --json '{"name":"ann"}'
-curl -X POST $contest/open -H "$olga"
+call $contest/vendors -H "$olga" --json '{"name":"ann"}'
+call -X POST $contest/open -H "$olga"
+```
+```text
+(204)
+{"name":"ann"}(201)
+{"id":"…","title":"Bin picking","phase":"open"}(200)
+```
 
-curl $contest/entries -H "$ann" --data-binary 'scene,label,left,top,right,bottom,confidence
+Ann sends an entry, looks at the leaderboard, and chooses that entry to be ranked. It finds the one
+public item, so her public score is 1.
+
+```sh
+call $contest/entries -H "$ann" --data-binary 'scene,label,left,top,right,bottom,confidence
 bin-1,milk,12,10,50,88,0.9
 bin-2,tea,60,12,91,40,0.8'
-curl $contest/leaderboard    # {"places":[{"rank":1,"vendor":"ann","score":1.000000}]}
-curl -X PUT $contest/choice -H "$ann" --json '{"entry":1}'
+call $contest/leaderboard
+call -X PUT $contest/choice -H "$ann" --json '{"entry":1}'
+```
+```text
+{"number":1,"moved_public_score":true,"public_score":1.000000,"missing_label_count":0,"missing_labels":[]}(201)
+{"places":[{"rank":1,"vendor":"ann","score":1.000000}]}(200)
+(204)
+```
 
-curl -X POST $contest/close -H "$olga"
-sleep 1
-curl $contest/ranking        # {"places":[{"rank":1,"vendor":"ann","score":0.500000}]}
-curl "$contest/report?vendor=ann&precision=0.95" -H "$ann"
+Olga closes the contest, and the second line waits for the final scoring. Ann found only one of the
+two private items, so her final score is 0.5, and her report shows that she missed the milk.
+
+```sh
+call -X POST $contest/close -H "$olga"
+curl -fs --retry 30 --retry-delay 1 --retry-all-errors $contest/ranking >/dev/null
+call $contest/ranking
+call "$contest/report?vendor=ann&precision=0.95" -H "$ann"
+```
+```text
+(202)
+{"places":[{"rank":1,"vendor":"ann","score":0.500000}]}(200)
+{"vendor":"ann",…,"labels":[{"label":"milk","items":1,"found":0,…}],"labels_never_found":1}(200)
 ```
 
 ## Replacing the organizer
