@@ -81,6 +81,105 @@ call "$contest/report?vendor=ann&precision=0.95" -H "$ann"
 {"vendor":"ann",…,"labels":[{"label":"milk","items":1,"found":0,…}],"labels_never_found":1}(200)
 ```
 
+## Files
+The answers and the entries are CSV files. The first line names the columns, and each other line is
+one box. The answers need `scene`, `label`, `left`, `top`, `right` and `bottom`, and an entry also
+needs `confidence`. Scenes and labels have to be among the contest's own. Boxes are in pixels, from
+-100,000 to 100,000, and confidences are from 0 to 1. A file can have 64 MiB and 500,000 boxes, with
+1,000 in a scene.
+
+## Routes
+A contest's phase goes from `draft` to `open` to `closed`. Anyone can join, but a contest takes
+entries only from its vendors, who are the accounts that the organizer has admitted to it.
+
+| Route | Who | What it does |
+|-|-|-|
+| `POST /join`, `POST /login` | anyone | Take `name` and `password`, and return a bearer `token`. `POST /logout` ends that token alone |
+| `POST /contests` | organizer | Takes `title`, `public_scenes`, `private_scenes` and `labels`, and optionally `min_overlap` (0.01 to 1, default 0.5) and `step` (0.001 to 1, default 0.01) |
+| `PUT /contests/:id/answers` | organizer | Sets or replaces a draft's answers, as CSV |
+| `POST /contests/:id/vendors` | organizer | Admits the account with this `name`. `GET` lists the vendors |
+| `POST /contests/:id/open` | organizer | Fixes the answers, and starts taking entries |
+| `POST /contests/:id/close` | organizer | Stops entries and choices, and starts the final scoring |
+| `POST /contests/:id/entries` | vendor | Takes an entry as CSV, and returns its `number`, `moved_public_score`, `public_score`, `missing_label_count` and `missing_labels` |
+| `GET /contests/:id/entries` | vendor | Returns their own `entries`, `public_score` and `entry_to_rank` |
+| `PUT /contests/:id/choice` | vendor | Chooses the `entry` to be ranked, by its number |
+| `GET /contests` | anyone | Lists 50 contests, or as many as `?limit=` says (1 to 200). For the next page, pass the reply's `next` as `?from=`. On the last page, `next` is null |
+| `GET /contests/:id` | anyone | Returns the terms, scenes and labels, but not which scenes are public |
+| `GET /contests/:id/leaderboard` | anyone | Returns the public scores |
+| `GET /contests/:id/ranking` | anyone | Returns the final ranking. It's 409 `wrong_phase` before closing, and 409 `scoring` until it's complete |
+| `GET /contests/:id/report` | organizer, or that vendor | Explains the ranked entry of `?vendor=`. Optionally takes `precision` (0.001 to 1, default 0.9) and `overlap` |
+| `GET /contests/:id/comparison` | organizer | Says whether the lead of `?vendor=` over `&against=` holds across the scenes. Optionally takes `overlap` |
+
+What you send to create a contest is its terms. They can't be edited, even in a draft, and have to
+fit in 8 MiB of JSON. The title can have up to 200 characters, and can't be blank. A contest can have
+20,000 scenes, 20,000 labels and 1,000 vendors, and each vendor can send it 100 entries.
+
+An error is JSON, with `error` and `message`. To retry a write safely, send an `idempotency-key`
+header. `GET /healthz` says that the server is up.
+
+An account's name ignores case. An email address is just a name here, and nobody has checked who
+owns it, so the organizer should get each name from its owner before admitting it. Percent-encode a
+name in a query, as in `?vendor=ann%2Bbins%40acme.com` for `ann+bins@acme.com`.
+
+## Scoring
+A score is from 0 to 1. The first three steps are the same for the public and the private scenes.
+
+1. Each prediction is aimed at the item of the same scene and label that it overlaps most, by
+   intersection over union, as long as that's at least `min_overlap`.
+2. The most confident prediction that's aimed at an item finds it. Every other is a false alarm,
+   even if it also overlaps an item that nothing has found.
+3. The score is the interpolated average precision over all labels together, to six places. At each
+   level of confidence, precision is the share of predictions at or above it that found an item.
+   Each item earns the best precision among the levels at which it's found, or 0 if it never is.
+   The mean goes to the nearest millionth, and exactly halfway always rounds up. One that's less
+   than a trillionth below halfway may round up too.
+4. An entry takes over a vendor's public score if it's their first, or if it beats the entry that
+   holds it by at least `step`. The public score is shown rounded down to a multiple of `step`.
+5. A vendor's final score is that of their chosen entry, on the private scenes. They can change that
+   choice until closing, but a better entry doesn't change it for them. If they never choose, the
+   entry that holds their public score is ranked.
+
+## Missing labels
+An entry's receipt warns of each label that has an item in a public scene, and no prediction in that
+entry. Any prediction with the label counts, whatever its scene or confidence, and whether or not it
+finds an item. `missing_label_count` says how many there are, and `missing_labels` has the first 20
+names in byte order. It's only a warning, and the entry is scored and ranked as usual.
+
+A label whose items are all in private scenes gets no warning, since that would give away part of
+the private answers. So to have vendors warned of a label, give it an item in a public scene.
+
+## Reports and comparisons
+A report says what a vendor's entry found and what it got wrong. A comparison says whether one
+vendor's lead over another holds across the scenes. Both use only ranked entries and private scenes.
+They get the ranking's 409 until it's shown, and then 404 for a name that isn't in it. If you pass
+`overlap`, it replaces `min_overlap` in that reply alone.
+
+A report has the `vendor`, `entry`, `precision` and `overlap`, the usual `score`, and a `cutoff`.
+That's the confidence to run at: of the levels that reach the precision, the highest that finds the
+most items, or null if none does. Each prediction at or above it is kept, and counts as the first of
+these that fits:
+
+| Count | The prediction |
+|-|-|
+| `found` | finds an item |
+| `duplicate` | is aimed at an item that another finds |
+| `wrong_label` | overlaps an item of another label by at least `overlap` |
+| `loose` | shares some area with an item of its own label |
+| `stray` | is none of those |
+
+`totals` has those five and the number of true `items`. `labels` has them for each `label` with an
+item or a kept prediction, those with the most items not found first. `labels_never_found` counts
+the rows that have items and none found.
+
+A comparison deals the private scenes into ten groups, in byte order of name, and scores both
+entries on each. It has the `vendor`, `against` and `overlap`, the vendor's `wins`, `losses` and
+`ties`, and a `verdict`: `better` with nine or ten wins, `worse` with nine or ten losses, and
+otherwise `unclear`. A group with no items is a tie. So if fewer than nine groups have an item,
+every comparison is `unclear`, however large the lead.
+
+You may use a contest's scenes again in another, but they're no longer wholly secret, since reports
+tell a vendor how many items each label has and, at many overlaps, how close their boxes were.
+
 ## Replacing the organizer
 A password never changes. So if the organizer's has leaked or is lost, stop the server, and start it
 on the same data with a name that no account has:
@@ -139,39 +238,7 @@ If the copy ends just between two writes, even the log shows nothing. When the s
 exits with code 4, and says that the journal "is cut short" or "is damaged". If a copy gives any of
 those messages, stop using it, and restore the backup again.
 
-## Routes
-A contest's phase goes from `draft` to `open` to `closed`.
-
-| Route | Who | What it does |
-|-|-|-|
-| `POST /join`, `POST /login` | anyone | Take `name` and `password`, and return a bearer `token`. `POST /logout` ends it |
-| `POST /contests` | organizer | Takes `title`, `public_scenes`, `private_scenes` and `labels`, and optionally `min_overlap` (0.01 to 1, default 0.5) and `step` (0.001 to 1, default 0.01) |
-| `PUT /contests/:id/answers` | organizer | Sets or replaces a draft's answers, as CSV |
-| `POST /contests/:id/vendors` | organizer | Admits the account with this `name`. `GET` lists the vendors |
-| `POST /contests/:id/open` | organizer | Fixes the answers, and starts taking entries |
-| `POST /contests/:id/close` | organizer | Stops entries and choices, and starts the final scoring |
-| `POST /contests/:id/entries` | vendor | Takes an entry as CSV, and returns its `number`, `moved_public_score`, `public_score`, `missing_label_count` and `missing_labels` |
-| `GET /contests/:id/entries` | vendor | Their own `entries`, `public_score` and `entry_to_rank` |
-| `PUT /contests/:id/choice` | vendor | Chooses the `entry` to be ranked, by its number |
-| `GET /contests` | anyone | Lists the contests. For the next page, pass the reply's `next` as `?from=` |
-| `GET /contests/:id` | anyone | The terms, scenes and labels, but not which scenes are public |
-| `GET /contests/:id/leaderboard` | anyone | The public scores |
-| `GET /contests/:id/ranking` | anyone | The final ranking. It's 409 `wrong_phase` before closing, and 409 `scoring` until it's complete |
-| `GET /contests/:id/report` | organizer, or that vendor | Explains the ranked entry of `?vendor=`. Optionally takes `precision` (0.001 to 1, default 0.9) and `overlap` |
-| `GET /contests/:id/comparison` | organizer | Says whether the lead of `?vendor=` over `&against=` holds across the scenes. Optionally takes `overlap` |
-
-An error is JSON, with `error` and `message`. To retry a write safely, send an `idempotency-key`
-header. `GET /healthz` says that the server is up.
-
-An account's name ignores case. An email address is just a name here, and nobody has checked who
-owns it, so the organizer should get each name from its owner before admitting it. Percent-encode a
-name in a query, as in `?vendor=ann%2Bbins%40acme.com` for `ann+bins@acme.com`.
-
-A CSV file's first line names its columns, as above, and each other line is one box. Boxes are in
-pixels, from -100,000 to 100,000, and confidences are from 0 to 1. A file can have 64 MiB and
-500,000 boxes, with 1,000 in a scene. A contest can have 20,000 scenes, 20,000 labels and 1,000
-vendors, and a vendor 100 entries in it. A contest's terms have to fit in 8 MiB of JSON.
-
+## Limits under load
 Files take turns to be scored: four of 8 MiB or more at once, and only one from each caller. Smaller
 ones count by their size, but as at least 1 MiB. One that has waited four minutes for its turn gets
 503 `busy`, and can be sent again.
@@ -184,60 +251,13 @@ again at once. With `STET_MEMORY=1500M` and four cores, the limit was about 100 
 each with 499,000 overlapping boxes in public scenes. The server also has room for only eight
 connections for each MiB of its memory, or fewer if `ulimit -Hn` is less.
 
-## Missing labels
-An entry's receipt warns of each label that has an item in a public scene, and no prediction in that
-entry. Any prediction with the label counts, whatever its scene or confidence, and whether or not it
-finds an item. `missing_label_count` says how many there are, and `missing_labels` has the first 20
-names in byte order. It's only a warning, and the entry is scored and ranked as usual.
+On the largest contest, a report or a comparison takes several seconds. So they take turns too, in
+a line of their own: two at once, and one from each caller. One gets 503 `busy` if it has waited four
+minutes, or if 256 are already in line, or 32 from its caller.
 
-A label whose items are all in private scenes gets no warning, since that would give away part of
-the private answers. So to have vendors warned of a label, give it an item in a public scene.
-
-## Scoring
-1. Each prediction is aimed at the item of the same scene and label that it overlaps most, by
-   intersection over union, as long as that's at least `min_overlap`.
-2. The most confident prediction that's aimed at an item finds it. Every other is a false alarm.
-3. The score is the interpolated average precision over all labels together, to six places. At each
-   level of confidence, precision is the share of predictions at or above it that found an item.
-   Each item earns the best precision among the levels at which it's found, or 0 if it never is.
-   The mean goes to the nearest millionth, and exactly halfway always rounds up. One that's less
-   than a trillionth below halfway may round up too.
-4. An entry takes over a vendor's public score if it's their first, or if it beats the entry that
-   holds it by at least `step`. The public score is shown rounded down to a multiple of `step`.
-
-## Reports and comparisons
-Both use only ranked entries and private scenes. They get the ranking's 409 until it's shown, and
-then 404 for a name that isn't in it. `overlap` replaces `min_overlap` in that reply alone.
-
-A report has the `vendor`, `entry`, `precision` and `overlap`, the usual `score`, and a `cutoff`.
-That's the confidence to run at: of the levels that reach the precision, the highest that finds the
-most items, or null if none does. Each prediction at or above it is kept, and counts as the first of
-these that fits:
-
-| Count | The prediction |
-|-|-|
-| `found` | finds an item |
-| `duplicate` | is aimed at an item that another finds |
-| `wrong_label` | overlaps an item of another label by at least `overlap` |
-| `loose` | shares some area with an item of its own label |
-| `stray` | is none of those |
-
-`totals` has those five and the number of true `items`. `labels` has them for each `label` with an
-item or a kept prediction, those with the most items not found first. `labels_never_found` counts
-the rows that have items and none found.
-
-A comparison deals the private scenes into ten groups, in byte order of name, and scores both
-entries on each. It has the `vendor`, `against` and `overlap`, the vendor's `wins`, `losses` and
-`ties`, and a `verdict`: `better` with nine or ten wins, `worse` with nine or ten losses, and
-otherwise `unclear`. A group with no items is a tie. So if fewer than nine groups have an item,
-every comparison is `unclear`, however large the lead.
-
-You may use a contest's scenes again in another, but they're no longer wholly secret, since reports
-tell a vendor how many items each label has and, at many overlaps, how close their boxes were.
-
-On the largest contest either takes several seconds, so they take turns, apart from files: two at
-once, and one from each caller. One gets 503 `busy` if it has waited four minutes, or if 256 are
-already in line, or 32 from its caller.
+**The final scoring can stall if the server's memory is full.** The ranking then stays at 409
+`scoring`, and only the log says why. Nothing is lost, and a restart with a larger STET_MEMORY
+finishes it.
 
 ## What's proved, and what's tested
 The proofs trust sign-in and the store's library. Those about stored data cover every change by any
@@ -304,7 +324,7 @@ short, are only tested.
 
 The proofs about public and final scores rest on a check, made each time that one is saved, that
 what was scored is what's stored. That ties are listed by name is only tested. So is that the final
-scoring finishes, and it can stall if the server's memory is full (see REVIEWS.md).
+scoring finishes, and it can stall if the server's memory is full.
 
 **Reports and comparisons.** Proved:
 - A report is of the vendor's entry to rank, at the overlap that was asked for or else the contest's
