@@ -260,105 +260,60 @@ minutes, or if 256 are already in line, or 32 from its caller.
 finishes it.
 
 ## What's proved, and what's tested
-The proofs trust sign-in and the store's library. Those about stored data cover every change by any
-route or job, but don't look again at rows already saved. Throughout, these are only tested:
-- That a valid request gets its answer, and isn't refused or cut short.
-- That a line's scene, label, box and confidence are read correctly, in an entry or in the answers.
-- That each route hands the proved code the right caller, file and terms, and sends back its answer.
+SPEC.md has three rules. Each is proved, apart from the gaps that are named here.
 
-**Matching and scoring.** Proved:
-- A prediction is aimed at an item whenever one fits it, and none that fits overlaps it more.
-- No item is credited to two predictions, and a repeated box is a false alarm. An item that any
-  prediction is aimed at is credited, and to the most confident of them.
-- The score is step 3's average precision, with each precision rounded up to twelve places. Every
-  prediction for the scenes being scored counts in it, so a duplicate costs what any false alarm
-  does. Predictions for other scenes never change it.
+1. **Each item matches at most one prediction, and duplicates are false alarms.** It's proved that
+   each prediction is aimed at the best item that fits it, that only the most confident one aimed at
+   an item finds it, and that a duplicate costs what any false alarm does. Whether a prediction's
+   label and overlap fit an item, and which of two it overlaps more, are only tested.
+2. **Nothing shown before closing depends on the private answers.** It's proved that they're stored
+   apart and can't be read back before closing. Until then, two servers that differ only in them are
+   proved to give the same replies and refusals on every route under /contests, except creating and
+   closing. That those two and the other routes give nothing away is only tested. Nothing checks
+   what timing or the use of memory might show. An organizer whose own file of answers is refused is
+   told why, even for a private scene's line.
+3. **Reordering an entry's lines never changes its score.** That's proved of any two accepted files
+   with the same header. That the order doesn't decide whether a file is accepted is only tested.
 
-Whether a prediction's label and overlap fit an item, and which of two it overlaps more, are only
-tested. The tests compare with a plain model that counts cells, at every `min_overlap`. That twelve
-places give step 3's rounding is only tested too, against exact fractions.
+All the proofs trust sign-in and the store's library. Those about stored data cover every change by
+any route or job, but don't look again at rows already saved. Those about public and final scores
+rest on a check, made each time that one is saved, that what was scored is what's stored.
 
-**The order of lines.** Proved: two accepted files with the same header, and the same lines below it
-in any order, get the same score. Each line that isn't blank gives one prediction, whatever the
-other lines say. That the order doesn't decide whether a file is accepted is only tested.
-
-**The private answers.** Proved:
-- The public answers are just the file's items for public scenes, and the private answers are the
-  rest. The two are stored apart and never mixed, and saving a new file replaces both.
-- Two servers that differ only in their private answers give the same replies and refusals to any
-  run of these: listing or showing contests, vendors, entries, the leaderboard or the ranking;
-  saving answers; opening; admitting; entering; choosing; and asking for a report or a comparison of
-  a contest that hasn't closed.
-- Only the final scoring, reports and comparisons ask for the stored private answers, and they get
-  nothing before closing. No final score is saved any earlier.
-
-That the other routes give nothing away is only tested. Nothing checks what the server's timing or
-use of memory might show. An organizer whose own file of answers is refused is told why, even if
-that's a private scene's line.
-
-**The public score.** Proved:
-- It moves only to an entry that the vendor has just sent, and exactly when step 4 says, by the
-  score of that entry's saved boxes on its contest's public answers and at its `min_overlap`. So it
-  never goes down.
-- The leaderboard lists each vendor who has one, with it rounded down, in order and with the right
-  rank. An entry's receipt has that same rounded score.
-- A vendor's own list has all of their entries and nobody else's, their entry to rank and their
-  rounded score.
-
-**Missing labels.** Proved:
-- The warning counts just the labels that have a public item and no prediction in the entry, and
-  lists the first 20 in byte order. So each name has a true item and no prediction, and is there
-  once.
-- Working it out never refuses a file, and never panics.
-
-That the receipt carries the warning, and that a retry gets the same receipt even when memory is
-short, are only tested.
-
-**The final ranking.** Proved:
-- A vendor can choose any entry of their own while the contest is open, and no other. That choice is
-  saved, and sending another entry doesn't change it.
-- A final score is that of the vendor's chosen entry, or else of the one that holds their public
-  score, on the contest's private answers and at its `min_overlap`. It's saved once, after closing.
-- The ranking is shown only when everyone who entered has a final score. It lists each of them with
-  that score, in order and with the right rank.
-
-The proofs about public and final scores rest on a check, made each time that one is saved, that
-what was scored is what's stored. That ties are listed by name is only tested. So is that the final
-scoring finishes, and it can stall if the server's memory is full.
-
-**Reports and comparisons.** Proved:
-- A report is of the vendor's entry to rank, at the overlap that was asked for or else the contest's
-  own. At the contest's own, its score is the one saved for the ranking. At any other, it's that
-  entry's usual score on the private answers.
-- Its five counts add up to the number of private scenes' predictions at or above the cutoff, and
-  `items` to the number of private items. No row has more found than items, the rows sum to the
-  totals, and what's kept reaches the precision.
-- The search for a cutoff gives the best level: of those that reach the precision, the highest that
-  finds the most items. That a report uses that level is only tested.
-- Reordering an entry's predictions changes none of a report's score, cutoff, totals or rows, nor
-  who wins any group of a comparison. Wins, losses and ties add up to ten.
-
-The compiler checks that neither route saves anything. These are only tested: who may ask, and the
-other refusals; which kind a false alarm is; which rows there are, with their names, their order
-and each one's counts; `labels_never_found`; and a comparison's entries, groups, winners and verdict.
-The tests compare the cutoff and the counts with a plain model.
-
-**What stays fixed.** Proved:
+**These are also proved:**
+- A score is the average precision of step 3 under Scoring, with each precision rounded up to twelve
+  places. Public and final scores follow steps 4 and 5, and the leaderboard and the ranking list
+  everyone who entered, with the right score, order and rank.
+- A vendor's own list has all of their entries, and nobody else's.
+- A warning counts and lists just the missing labels, and never refuses a file or panics.
+- A report is of the ranked entry, and at the contest's own overlap it has the ranking's score. Its
+  counts add up, and what it keeps reaches the precision. The search for a cutoff finds the best
+  level. Reordering an entry changes no report's score, cutoff, totals or rows, nor who wins any
+  group of a comparison.
 - No route or job changes a contest's terms, reopens it, changes its answers after it opens, renames
-  a vendor, or changes an entry or a final score that's been saved.
-- A vendor's entries, choice and public score change only by their own request, and only while the
-  contest is open.
+  a vendor, or changes a saved entry or final score. A vendor's entries, choice and public score
+  change only by their own request, and only while the contest is open.
 
-**Checked on every write:** only an organizer sets up or runs a contest, or admits a vendor.
+Every write is checked so that only an organizer sets up or runs a contest, or admits a vendor. The
+compiler checks that reports and comparisons save nothing.
 
-**Also only tested:**
-- That no other route shows a vendor another's entries.
-- That any name that can join works for admission, reports and comparisons.
-- That a new organizer retires every earlier one for good, and changes no contest, entry or score.
-- That the steps above back up and restore the data, and refuse a backup that was cut short.
-- That entries and the ranking survive crashes, a failing disk and races with closing.
-- That the built server, in 1.5 GB, runs the largest contest with its report and comparison.
-- That it accepts 40 entries at once, each of 500,000 boxes in 8 MB, during 200 requests for reports
-  and comparisons.
-- That it accepts every entry in rushes that range from 40 of 59 MB to 2,000 of 30 KB. That's too
-  slow for `stet test`, so run slow/rush.stet by hand, as its first lines say.
+**These are only tested:**
+- A valid request gets its whole answer, and each line of a file is read correctly. Each route hands
+  the proved code the right caller, file and terms, and sends back its answer.
+- Twelve places give step 3's rounding, ties are listed by name, and the final scoring finishes,
+  unless the memory is full.
+- A receipt carries its warning, and a retry gets the same receipt even when memory is short.
+- Reports and comparisons refuse the right callers and requests. A report uses the best cutoff, tells
+  the kinds of false alarm apart, and has the right `labels_never_found` and rows, with their names,
+  order and counts. A comparison has the right entries, groups, winners and verdict.
+- No other route shows a vendor another's entries, and any name that can join works for admission,
+  reports and comparisons.
+- A new organizer retires every earlier one for good, and changes no contest, entry or score.
+- Entries and the ranking survive crashes, a failing disk and races with closing.
+- This page's example and its steps to back up and restore work, and a cut backup is refused.
+- In 1.5 GB, the built server runs the largest contest with its report and comparison. It accepts 40
+  entries at once, each of 500,000 boxes in 8 MB, during 200 requests for reports and comparisons.
+- It accepts every entry in rushes that range from 40 of 59 MB to 2,000 of 30 KB. That's too slow
+  for `stet test`, so run slow/rush.stet by hand, as its first lines say.
+
+`stet prove --thorough` checks the proofs, and `stet test --thorough --scripts` runs the other tests.
+NOTES.md lists the rules that must always hold, and the smaller ones that this page leaves out.
